@@ -1,0 +1,39 @@
+// A mountain road, as the heights of its bends, and the air at each height.
+import random
+
+// Meters above sea level. Space begins at 100 km, and the model of the air stops there.
+pub type Height = Int where -100_000 <= it <= 100_000, "has to be within 100,000 m of sea level"
+
+pub type BendCount = Int where 1 <= it <= 10_000, "has to be from 1 to 10,000"
+
+const sea_level_pascals = 101_325.0
+
+// The air thins by a factor of e over this many meters.
+const scale_height = 8_200.0
+
+// Returns the air pressure in pascals.
+pub fn pressure(height: Height) -> F64 { sea_level_pascals * (-F64(height) / scale_height).exp() }
+
+// Returns the pressure as a barometer would show it.
+pub fn pressure_label(height: Height) -> Text { "{(pressure(height) / 100.0).to_fixed(0)} hPa" }
+
+// Invents a road that climbs from the foothills to a pass, with a dip now and then. The pass is
+// about as high as a bag can stand, so that the ending is in doubt.
+pub fn invent(seed: Int, bend_count: BendCount) -> List<Height> {
+  var rng = random.new(seed), heights = List<Height>()
+  foot = rng.between(350, 700)
+  pass = rng.between(2_300, 3_200)
+  for bend in 0..bend_count - 1 {
+    leeway = min((pass - foot) / (bend_count - 1) / 4, 150)
+    on_slope = foot + (pass - foot) * bend / (bend_count - 1)
+    may_dip = bend >= 2 and heights[bend - 1] > heights[bend - 2]
+    if may_dip and rng.chance(0.12) {
+      heights.push(heights[bend - 1] - rng.between(1, 1 + 2 * leeway))
+    } else {
+      heights.push(on_slope + rng.between(-leeway, leeway))
+    }
+  }
+
+  heights.push(pass)
+  heights
+}
