@@ -1,0 +1,48 @@
+fn complaint(source: Str) -> Text {
+  _ = parse(source) catch mistake { return mistake.message() }
+  "accepted"
+}
+
+test "a grammar is read, with its comments and blank lines skipped" {
+  grammar = parse(
+    "\u{feff}# mine\r\nstart -> a -5, b 5 50%\r\n\nwobble 3\na 20->a 0,b 60 # fork\na 9 ->\nb 6 ->"
+  )
+  expect grammar.roots == [Shoot { name: "a", turn: -5 }, Shoot { name: "b", turn: 5, size: 50 }]
+  expect grammar.wobble == 3
+  expect grammar.rules_for("a") == [
+    Rule { length: 20, shoots: [Shoot { name: "a", turn: 0 }, Shoot { name: "b", turn: 60 }] },
+    Rule { length: 9, shoots: [] },
+  ]
+}
+
+test "every starter is well formed" { expect complaint(each(Starter.all).source) == "accepted" }
+
+test "a mistake is reported with its line" {
+  expect parse("\nstem") fails :on_line(2, :bad_line)
+  expect parse("a 5 ->") fails :on_line(1, :bad_length)
+  expect parse("a 241 ->") fails :on_line(1, :bad_length)
+  expect parse("a 9 -> a") fails :on_line(1, :bad_shoot)
+  expect parse("a 9 -> a 0,") fails :on_line(1, :bad_shoot)
+  expect parse("a 9 -> a 181") fails :on_line(1, :bad_turn)
+  expect parse("a 9 -> a 0 80") fails :on_line(1, :bad_size)
+  expect parse("a 9 -> a 0 0%") fails :on_line(1, :bad_size)
+  expect parse("wobble -1") fails :on_line(1, :bad_wobble)
+  expect parse("wobble 1\nwobble 2") fails :on_line(2, :repeated)
+  expect parse("start -> a 0\nstart -> a 0") fails :on_line(2, :repeated)
+  expect parse("start ->") fails :on_line(1, :empty_start)
+  expect complaint("start -> a 0\na 9 -> b 0") == "line 2: there's no rule for \"b\""
+  expect complaint("a 9 ->") == "there's no line such as \"start -> stem 0\""
+}
+
+test "a damaged grammar is refused, or has a rule for every shoot" (position: u16, byte: u8) {
+  var bytes = copy Starter.lightning.source.bytes
+  bytes[Int(position) % bytes.size] = byte
+  grammar = parse(bytes.utf8_lossy()) catch _ { return }
+  expect not grammar.roots.is_empty()
+  for root in grammar.roots { expect not grammar.rules_for(root.name).is_empty() }
+  for _, rules in grammar.rules {
+    for shoot in rules.flat_map(rule => rule.shoots) {
+      expect not grammar.rules_for(shoot.name).is_empty()
+    }
+  }
+}

@@ -1,0 +1,14 @@
+# Lightning: long jagged bolts that seldom fork. They go far on little air.
+
+start -> zig 20, zag -20
+wobble 14
+
+zig 30 -> zag -45
+zig 24 -> zag -45, spark 35 80%
+zig 26 -> zag -50, zig 25 80%
+zag 30 -> zig 45
+zag 24 -> zig 45, spark -35 80%
+zag 26 -> zig 50, zag -25 80%
+
+spark 24 -> spark 30 80%, spark -35 70%
+spark 22 -> spark -25 85%
