@@ -1,0 +1,108 @@
+// Works out every split that a seal has in it, in the order that rising pressure would open them.
+// The road plays no part here. It only decides how many of them open.
+import random
+import ./grammar { Grammar, Rule, Shoot }
+import ./seal { Across, Branch, Outward, Point }
+
+// What it takes to pry open one unit of length. A bag from sea level bursts at about 2,750 m.
+const pascals_per_unit = 120.0
+
+// A branch isn't grown if it would end closer than this to another. So a seal has room for only so
+// many, however fast the grammar forks.
+const clearance = 5
+
+// The last of the seal is too thin to hold, so a branch that gets this close tears through it.
+pub const thinnest_seal = 10
+
+// A branch opens when the air inside pushes `pascals` harder than the air outside.
+pub data Split { branch: Branch, pascals: F64 }
+
+// The end of a split, which is about to run on. Its heading is in degrees clockwise from outward.
+type Tip { at: Point, heading: F64, size: F64, pascals: F64, rule: Rule }
+
+type Frost { grammar: read Grammar, rng: random.Rng, tips: Heap<Tip>, splits: List<Split> }
+
+fn is_weaker(a: Tip, b: Tip) -> Bool { a.pascals < b.pascals }
+
+// Returns the branch that a tip would run along, or none if it has dwindled away, or would leave by
+// a side or by the inner edge.
+fn Tip.branch(self) -> Branch? {
+  length = F64(@rule.length) * @size
+  if length <= F64(clearance) { return none }
+  across = length * @heading.to_radians().sin()
+  outward = length * @heading.to_radians().cos()
+  seal_left = F64(seal.depth - @at.y)
+  x = F64(@at.x) + if outward > seal_left { across * seal_left / outward } else { across }
+  y = try (F64(@at.y) + outward).round().to_int()
+  if y < clearance { return none }
+  to = Point {
+    x: try Across.of(try x.round().to_int()),
+    y: if y > seal.depth - thinnest_seal { seal.depth } else { Outward(y) },
+  }
+
+  Branch { from: @at, to }
+}
+
+fn blocks(older: Branch, branch: Branch) -> Bool {
+  if not older.is_around(branch, clearance) { return false }
+  is_joined = older.from == branch.from or older.to == branch.from
+  older.distance_to(branch.to) < F64(clearance) or (older.meets(branch) and not is_joined)
+}
+
+// Adds a tip that follows one of the rules for `name`. The crimp is uneven, so some stretches take
+// more air than others, and the lead passes from branch to branch.
+fn Frost.add_tip(edit self, name: Str, at: Point, heading: F64, size: F64, pascals: F64) {
+  rules = @grammar.rules_for(name)
+  rule = rules[@rng.below(rules.size)]
+  toughness = 0.35 + 1.3 * @rng.float()
+  effort = F64(rule.length) * toughness * pascals_per_unit
+  @tips.push(Tip { at, heading, size, pascals: pascals + effort, rule }, is_weaker)
+}
+
+fn Frost.add_shoot(edit self, shoot: Shoot, at: Point, heading: F64, size: F64, pascals: F64) {
+  stray = F64(@grammar.wobble) * (2.0 * @rng.float() - 1.0)
+  @add_tip(
+    shoot.name,
+    at,
+    heading + F64(shoot.turn) + stray,
+    size * F64(shoot.size) / 100.0,
+    pascals,
+  )
+}
+
+fn Frost.add_roots(edit self) {
+  roots = @grammar.roots
+  for index, root in roots {
+    x = seal.width * (2 * index + 1) / (2 * roots.size)
+    @add_shoot(root, Point { x, y: 0 }, 0.0, 1.0, 0.0)
+  }
+}
+
+// When every branch has stopped, the air starts again where the seal is narrowest, and heads
+// straight out. Nothing can be in its way there, so every seal gives way in the end.
+fn Frost.start_again(edit self) {
+  weakest = seal.narrowest(@splits.map(split => split.branch))
+  @add_tip(@grammar.roots[0].name, weakest, 0.0, 1.0, @splits.last()?.pascals else 0.0)
+}
+
+// Returns the splits in order, up to the first that touches the outer edge.
+pub fn grow(grammar: Grammar, seed: Int) -> List<Split> {
+  claim result.size > 0 and result[result.size - 1].branch.to.y == seal.depth
+
+  var frost = Frost { grammar, rng: random.stream(seed, 1), tips: Heap(), splits: [] }
+  frost.add_roots()
+  loop {
+    tip = frost.tips.pop(is_weaker) else {
+      frost.start_again()
+      continue
+    }
+
+    branch = tip.branch() else continue
+    if frost.splits.any(split => blocks(split.branch, branch)) { continue }
+    frost.splits.push(Split { branch, pascals: tip.pascals })
+    if branch.to.y == seal.depth { return frost.splits }
+    for shoot in tip.rule.shoots {
+      frost.add_shoot(shoot, branch.to, tip.heading, tip.size, tip.pascals)
+    }
+  }
+}
