@@ -1,5 +1,5 @@
 // These tests run the real main on a simulated machine.
-import server/scenarios { CommandResult, run_command }
+import server/scenarios { CommandResult, run_command, write_file }
 
 fn with_tool(scene: fn()) { scenarios.run(main, autostart: false, scene) }
 
@@ -12,10 +12,32 @@ fn refusal(arguments: Str) -> Text {
 
 test "the road is given, or invented" with scenarios {
   with_tool(() => {
-    expect run_command("-400 3000")
-      == CommandResult { stdout: "-400 m, 1064 hPa\n3000 m, 703 hPa\n" }
-    expect run_command("").stdout.lines().size == 6
-    expect run_command("--seed 4 --bends 9").stdout.lines().size == 9
+    expect run_command("-400 5000")
+      == CommandResult { stdout: "The bag burst at bend 2 of 2, at 5,000 m.\n" }
+    expect run_command("--packed-at 5000 5000").stdout
+      == "The bag held, with 100% of its seal to spare.\n"
+    expect run_command("--bends 9 --packed-at -9000").stdout.contains("bend 1 of 9")
+  })
+}
+
+test "a printed grammar can be read back" with scenarios {
+  with_tool(() => {
+    write_file("mine.txt", run_command("--grammar fern --print-grammar").stdout)
+    expect run_command("-f mine.txt 1500") == run_command("-g fern 1500")
+    expect run_command("-f mine.txt 1500") != run_command("1500")
+  })
+}
+
+test "a grammar that's wrong or missing is reported" with scenarios {
+  with_tool(() => {
+    write_file("mine.txt", "start -> stem 0")
+    expect refusal("-f mine.txt")
+      == "will-the-bag-hold: in the grammar, line 1: there's no rule for \"stem\""
+    expect refusal("-f mine.txt -g fern").contains("not both")
+    expect run_command("-f gone.txt") == CommandResult {
+      exit_code: 1,
+      stderr: "will-the-bag-hold: \"gone.txt\": no such file or folder\n",
+    }
   })
 }
 

@@ -3,4 +3,4 @@
 set -eu
 
 "$PROGRAM" --help | grep -q usage
-test "$("$PROGRAM" 0)" = "0 m, 1013 hPa"
+test "$("$PROGRAM" 0)" = "The bag held, with 100% of its seal to spare."

@@ -1,0 +1,117 @@
+// What becomes of the seal, bend by bend. The window shows just what's decided here.
+import ./frost { Split }
+import ./road { Height }
+import ./seal { Branch, Point, is_narrowest, touches_outer_edge }
+
+// The seal at one bend. It has the first `branch_count` of the drive's branches.
+pub data Stop { height: Height, branch_count: Size, narrowest: Point }
+
+pub fn Stop.has_burst(self) -> Bool { @narrowest.y == seal.depth }
+
+pub data Drive { packed_at: Height, branches: List<Branch>, stops: List<Stop> }
+
+pub fn Drive.branches_at(self, bend: Size) -> [Branch] { @branches[..@stops[bend].branch_count] }
+
+// Returns the bend at which the bag burst, counting from 0, or none if it held.
+pub fn Drive.burst_bend(self) -> Int? { @stops.find_where(stop => stop.has_burst()) }
+
+pub fn Drive.verdict(self) -> Text {
+  if @burst_bend() is some(bend) {
+    "The bag burst at bend {bend + 1} of {@stops.size}, at {@stops[bend].height.with_commas()} m"
+  } else {
+    left = seal.depth - seal.narrowest(@branches).y
+    "The bag held, with {left * 100 / seal.depth}% of its seal to spare"
+  }
+}
+
+spec fn is_new_height(packed_at: Int, heights: [Height], bend: Int) -> Bool {
+  heights[bend] > packed_at and every earlier in 0..bend { heights[bend] > heights[earlier] }
+}
+
+spec fn count_below(stops: [Stop], bend: Int) -> Int {
+  if bend == 0 { 0 } else { stops[bend - 1].branch_count }
+}
+
+spec fn grows_as_it_should(packed_at: Int, heights: [Height], stops: [Stop], bend: Int) -> Bool {
+  was_whole = bend == 0 or not stops[bend - 1].has_burst()
+  has_grown = stops[bend].branch_count > count_below(stops, bend)
+  has_grown == (was_whole and is_new_height(packed_at, heights, bend))
+}
+
+// Returns how many splits are open once the road has reached a new height. The air always opens
+// at least one more.
+fn pry(splits: [Split], open: Size, pascals: F64) -> Size {
+  require open < splits.size
+  claim open < result <= splits.size
+
+  var count = open + 1
+  while count < splits.size and splits[count].pascals <= pascals { count += 1 }
+  count
+}
+
+// Carries a bag that was packed at one height along a road. `splits` come from `frost.grow`.
+pub fn along(packed_at: Height, heights: [Height], splits: [Split]) -> Drive {
+  require splits.size > 0 and splits[splits.size - 1].branch.to.y == seal.depth
+
+  // There's a panel for each bend, and the last has all of the drive's branches.
+  claim result.stops.size == heights.size
+  claim every bend, stop in result.stops { stop.height == heights[bend] }
+  claim result.branches.size == count_below(result.stops, heights.size)
+
+  // Each panel keeps every branch from the one below.
+  claim every bend, stop in result.stops {
+    count_below(result.stops, bend) <= stop.branch_count <= result.branches.size
+  }
+
+  // Branches grow exactly when the road reaches a new height with the bag still whole.
+  claim every bend in 0..heights.size { grows_as_it_should(packed_at, heights, result.stops, bend) }
+
+  // The ruby is at the narrowest stretch, and the bag has burst exactly if a branch is through.
+  claim every stop in result.stops {
+    is_narrowest(stop.narrowest, result.branches[..stop.branch_count])
+  }
+
+  claim every stop in result.stops {
+    stop.has_burst() == touches_outer_edge(result.branches[..stop.branch_count])
+  }
+
+  // The rose window and the verdict agree with the top panel.
+  claim (result.burst_bend() is not none) == touches_outer_edge(result.branches)
+
+  // A burst bag never mends, and a bag that's never carried above where it was packed is unharmed.
+  claim every bend in 1..heights.size {
+    if result.stops[bend - 1].has_burst() { result.stops[bend].has_burst() }
+  }
+
+  claim if heights.all(height => height <= packed_at) { result.branches.is_empty() }
+
+  branches = splits.map(split => split.branch)
+  var stops = List<Stop>(), highest = packed_at, open: Size = 0
+  var narrowest = seal.narrowest([])
+  for bend, height in heights {
+    invariant stops.size == bend and open == count_below(stops, bend) and open <= branches.size
+    invariant highest >= packed_at and every earlier in 0..bend { heights[earlier] <= highest }
+    invariant highest == packed_at or any earlier in 0..bend { heights[earlier] == highest }
+    invariant if highest == packed_at { open == 0 }
+    invariant if bend == 0 { narrowest.y == 0 } else { narrowest == stops[bend - 1].narrowest }
+    invariant is_narrowest(narrowest, branches[..open])
+    invariant every stop in stops {
+      stop.branch_count <= open and is_narrowest(stop.narrowest, branches[..stop.branch_count])
+    }
+
+    invariant every earlier in 0..bend { grows_as_it_should(packed_at, heights, stops, earlier) }
+
+    prove (height > highest) == is_new_height(packed_at, heights, bend)
+    if height > highest {
+      highest = height
+      if narrowest.y < seal.depth {
+        open = pry(splits, open, road.pressure(packed_at) - road.pressure(height))
+        narrowest = seal.narrowest(branches[..open])
+      }
+    }
+
+    stops.push(Stop { height, branch_count: open, narrowest })
+  }
+
+  Drive { packed_at, branches: branches[..open], stops }
+}

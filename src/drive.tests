@@ -1,0 +1,47 @@
+import ./grammar { Starter }
+
+fn drive_with(starter: Starter, seed: Int, heights: [Height]) -> Drive {
+  along(0, heights, frost.grow(starter.grammar(), seed))
+}
+
+fn counts(heights: [Height]) -> List<Int> {
+  drive_with(:frost, 1, heights).stops.map(stop => Int(stop.branch_count))
+}
+
+test "a dip, a tie and a climb that falls short all leave the branches alone" {
+  [first, dip, tie, short, higher] =
+    counts([1_000, 200, 1_000, 999, 1_001]) else panic("five bends")
+  expect first > 0 and dip == first and tie == first and short == first and higher > first
+}
+
+test "below where the bag was packed, nothing grows" { expect counts([-400, -100, 0]) == [0, 0, 0] }
+
+test "the way up makes no difference, if its steps are large" {
+  expect counts([600, 1_200, 2_000]).last() == counts([2_000]).last()
+}
+
+test "a hill never bursts the bag, and Everest always does" (starter: Starter, seed: Int) {
+  expect drive_with(starter, seed, [300, 600]).burst_bend() is none
+  expect drive_with(starter, seed, [300, 8_849, 0, 9_000]).burst_bend() == 1
+}
+
+test "a bag that was packed high up can go higher" {
+  splits = frost.grow(Starter.frost.grammar(), 1)
+  expect along(0, [3_800], splits).burst_bend() == 0
+  expect along(2_000, [3_800], splits).burst_bend() is none
+}
+
+test "the ending of an invented road is in doubt" {
+  var bursts = 0
+  for seed in 0..100 {
+    if drive_with(:frost, seed, road.invent(seed, 6)).burst_bend() is not none { bursts += 1 }
+  }
+
+  expect 35 <= bursts <= 65
+}
+
+test "the verdict names the bend, or what's left of the seal" {
+  expect drive_with(:frost, 1, [0]).verdict() == "The bag held, with 100% of its seal to spare"
+  expect drive_with(:frost, 1, [10, 5_000, 20]).verdict()
+    == "The bag burst at bend 2 of 3, at 5,000 m"
+}
