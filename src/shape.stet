@@ -1,0 +1,62 @@
+// Polygons, for cutting glass. As in SVG, y runs down the page.
+import vectors { Vec2 }
+
+pub type Spot = Vec2<F64>
+pub type Polygon = List<Spot>
+
+pub fn spot(x: F64, y: F64) -> Spot { Vec2 { x, y } }
+
+// Returns the spot at this distance from the origin, so many degrees clockwise from straight up.
+pub fn polar(distance: F64, degrees: F64) -> Spot {
+  spot(distance * degrees.to_radians().sin(), -distance * degrees.to_radians().cos())
+}
+
+// Returns `steps + 1` spots along a curve, as its argument runs from 0 to 1.
+pub fn curve(steps: Size, spot_at: fn(F64) -> Spot) -> List<Spot> {
+  List.filled_by(steps + 1, step => spot_at(F64(step) / F64(steps)))
+}
+
+pub fn rectangle(left: F64, top: F64, width: F64, height: F64) -> Polygon {
+  (right, bottom) = (left + width, top + height)
+  [spot(left, top), spot(right, top), spot(right, bottom), spot(left, bottom)]
+}
+
+pub fn diamond(center: Spot, half_width: F64, half_height: F64) -> Polygon {
+  (across, down) = (spot(half_width, 0.0), spot(0.0, half_height))
+  [center - down, center + across, center + down, center - across]
+}
+
+pub fn circle(center: Spot, radius: F64) -> Polygon {
+  corners = (8.0 + radius / 2.0).to_int_clamped(8, 96)
+  List.filled_by(corners, corner => center + polar(radius, 360.0 * F64(corner) / F64(corners)))
+}
+
+pub fn area(polygon: [Spot]) -> F64 {
+  var twice = 0.0
+  for at, corner in polygon { twice += corner.cross(polygon[(at + 1) % polygon.size]) }
+  twice.abs() / 2.0
+}
+
+// Returns the mean of the corners.
+pub fn middle(polygon: [Spot]) -> Spot {
+  count = F64(polygon.size)
+  spot(polygon.sum(corner => corner.x) / count, polygon.sum(corner => corner.y) / count)
+}
+
+// Cuts a convex polygon by a line through `origin`, and returns the part that `facing` points into.
+pub fn clip(polygon: [Spot], origin: Spot, facing: Spot) -> Polygon {
+  var part = List<Spot>()
+  for at, corner in polygon {
+    next = polygon[(at + 1) % polygon.size]
+    (here, there) = ((corner - origin).dot(facing), (next - origin).dot(facing))
+    if here >= 0.0 { part.push(corner) }
+    if here * there < 0.0 { part.push(corner.mix(next, here / (here - there))) }
+  }
+
+  part
+}
+
+// Returns the source of an SVG path through the spots.
+pub fn path(spots: [Spot]) -> Text {
+  "M" + spots.map(each => "{each.x.round_to(1)},{each.y.round_to(1)}").join(" ")
+}
