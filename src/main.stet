@@ -5,25 +5,28 @@ import ./drive
 import ./frost
 import ./grammar { Grammar, Starter }
 import ./road { BendCount, Height }
+import ./window
 
 const program: Literal = "will-the-bag-hold"
 const usual_bend_count = 6
 
-// Drives a bag of chips up a mountain road.
+// Drives a bag of chips up a mountain road, and draws its fate as a stained glass window in SVG.
 data Options {
   heights: List<Height>,    // the height of each bend in meters; with none, the seed invents a road
+  out: cli.File?,           // where to save the window (standard output if left out)
   seed: Int = 1,            // chooses the invented road and the way the splits fork
   bends: BendCount?,        // how many bends to invent (6 if left out)
   packed_at: Height = 0,    // the height at which the bag was sealed
   grammar: Starter?,        // a starter grammar (frost if left out)
   grammar_file: cli.File?,  // a grammar of your own
-  print_grammar: Bool,      // print the grammar, for you to edit, and do nothing else
+  print_grammar: Bool,      // write out the grammar, for you to edit, in place of a window
 }
   where heights.is_empty() or bends is none, "give either heights or --bends, not both",
     grammar is none or grammar_file is none, "give either --grammar or --grammar-file, not both"
 
 Options is cli.Cli {
   heights as "HEIGHT",
+  out as "-o --out FILE",
   seed as "-s --seed N",
   bends as "-b --bends N",
   packed_at as "--packed-at HEIGHT",
@@ -43,23 +46,42 @@ fn Options.grammar_source(self) -> Text {
   }
 }
 
-fn run(options: Options) {
+// Returns the words at the foot of the window, which say how it was made.
+fn Options.dedication(self) -> Text {
+  name = if @grammar_file is none { (@grammar else :frost).name } else { "a grammar of your own" }
+  "Packed at {@packed_at.with_commas()} m  ·  {name}  ·  seed {@seed}"
+}
+
+fn Options.would_overwrite_grammar(self) -> Bool {
+  @out is some(out) and @grammar_file is some(file) and io.is_same_file(out.path(), file.path())
+}
+
+fn run(options: Options) -> u8 {
+  if options.would_overwrite_grammar() {
+    return cli.report(cli.invalid(program, "--out would overwrite the grammar file"))
+  }
+
   source = options.grammar_source()
-  if options.print_grammar { return io.write_stdout(source) }
+  if options.print_grammar {
+    io.save_or_print(options.out?.path(), add => add(source))
+    return 0
+  }
+
   splits = frost.grow(grammar.parse(source), options.seed)
-  Console.print("{drive.along(options.packed_at, options.road(), splits).verdict()}.")
+  trip = drive.along(options.packed_at, options.road(), splits)
+  io.save_or_print(options.out?.path(), add => window.draw(trip, options.dedication(), add))
+  io.print_error("{trip.verdict()}.")
+  0
 }
 
 fn main() -> u8 {
   options = cli.read<Options>(program) catch e { return cli.report(e) }
   run(options) catch e {
-    return match e {
+    match e {
       grammar.Mistake(mistake) => {
         io.report(2, "{program}: in the grammar, {system.unquoted_line(mistake.message())}")
       }
       io.Error(error) => io.report(1, "{program}: {error}")
     }
   }
-
-  0
 }

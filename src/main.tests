@@ -1,5 +1,5 @@
 // These tests run the real main on a simulated machine.
-import server/scenarios { CommandResult, run_command, write_file }
+import server/scenarios { CommandResult, read_file, run_command, write_file }
 
 fn with_tool(scene: fn()) { scenarios.run(main, autostart: false, scene) }
 
@@ -12,19 +12,38 @@ fn refusal(arguments: Str) -> Text {
 
 test "the road is given, or invented" with scenarios {
   with_tool(() => {
-    expect run_command("-400 5000")
-      == CommandResult { stdout: "The bag burst at bend 2 of 2, at 5,000 m.\n" }
-    expect run_command("--packed-at 5000 5000").stdout
+    expect run_command("-400 5000").stderr == "The bag burst at bend 2 of 2, at 5,000 m.\n"
+    expect run_command("--packed-at 5000 5000").stderr
       == "The bag held, with 100% of its seal to spare.\n"
-    expect run_command("--bends 9 --packed-at -9000").stdout.contains("bend 1 of 9")
+    expect run_command("--bends 9 --packed-at -9000").stderr.contains("bend 1 of 9")
+    expect run_command("").stdout.count("class='panel'") == 6
+  })
+}
+
+test "the same window is printed or saved every time" with scenarios {
+  with_tool(() => {
+    printed = run_command("--seed 5")
+    expect printed.stdout.starts_with("<svg ") and printed.stdout.ends_with("</svg>\n")
+    expect run_command("--seed 5 -o w.svg") == CommandResult { stderr: printed.stderr }
+    expect read_file("w.svg") == printed.stdout
+    expect run_command("--seed 6").stderr != printed.stderr
+  })
+}
+
+test "the grammar file is never overwritten" with scenarios {
+  with_tool(() => {
+    write_file("mine.txt", "precious")
+    expect refusal("-f mine.txt -o ./mine.txt").contains("would overwrite")
+    expect read_file("mine.txt") == "precious"
   })
 }
 
 test "a printed grammar can be read back" with scenarios {
   with_tool(() => {
     write_file("mine.txt", run_command("--grammar fern --print-grammar").stdout)
-    expect run_command("-f mine.txt 1500") == run_command("-g fern 1500")
-    expect run_command("-f mine.txt 1500") != run_command("1500")
+    expect run_command("-f mine.txt 1500").stdout.replace("a grammar of your own", "fern")
+      == run_command("-g fern 1500").stdout
+    expect run_command("-f mine.txt 1500").stderr != run_command("1500").stderr
   })
 }
 

@@ -1,0 +1,81 @@
+// The middle light of a panel: the seal from close up, with the open air above and the bag below.
+import ./drive { Stop }
+import ./glass { Sheet }
+import ./seal { Branch, Point }
+import ./shape { Spot, diamond, rectangle, spot }
+
+pub const width = F64(seal.width)
+pub const height = 330.0
+
+const outer_edge = 40.0
+const inner_edge = outer_edge + F64(seal.depth)
+
+fn spot_of(point: Point) -> Spot { spot(F64(point.x), inner_edge - F64(point.y)) }
+
+// Draws each branch thicker the more branches spring from it, so that they taper like a tree's.
+fn leadwork(branches: [Branch]) -> Sheet {
+  var sheet = Sheet(), beyond = Map<Point, Int>()
+  for branch in reverse branches {
+    load = 1 + (beyond.get(branch.to) else 0)
+    beyond.get_or_insert(branch.from, 0) += load
+    sheet.lead([spot_of(branch.from), spot_of(branch.to)], 3.0 + 1.1 * F64(load).ln())
+  }
+
+  sheet
+}
+
+// The ruby runs from the farthest tip straight to the outer edge. It's set in white, to catch the
+// eye however short it gets.
+fn sliver(narrowest: Point) -> Sheet {
+  var sheet = Sheet()
+  tip = spot_of(narrowest)
+  half_length = (tip.y - outer_edge) / 2.0
+  center = spot(tip.x, outer_edge + half_length)
+  sheet.pane(diamond(center, 17.0, half_length), :pearl)
+  sheet.pane(diamond(center, 11.0, half_length), :ruby)
+  sheet
+}
+
+fn breach(at: Point) -> Sheet {
+  var sheet = Sheet()
+  gap = spot_of(at)
+  for ray in -3..=3 {
+    degrees = F64(ray) * 22.0
+    jet = [gap, gap + shape.polar(120.0, degrees - 11.0), gap + shape.polar(120.0, degrees + 11.0)]
+    sheet.pane(
+      shape.clip(jet, spot(0.0, 0.0), spot(0.0, 1.0)),
+      if ray % 2 == 0 { :lemon } else { :amber },
+    )
+  }
+
+  sheet
+}
+
+// Draws the sky, and against it the teeth in which the packet ends.
+fn open_air(edit sheet: Sheet) {
+  sheet.pane(rectangle(0.0, 0.0, width, outer_edge), :sky)
+  for tooth in 0..20 {
+    left = F64(tooth) * 24.0
+    sheet.pane(
+      [spot(left, outer_edge), spot(left + 12.0, outer_edge - 17.0), spot(left + 24.0, outer_edge)],
+      :silver,
+    )
+  }
+}
+
+pub fn draw(stop: Stop, branches: [Branch]) -> Sheet {
+  var sheet = Sheet()
+  origin = spot(0.0, 0.0)
+  open_air(edit sheet)
+  sheet.pane(rectangle(0.0, inner_edge, width, height - inner_edge), :umber)
+  sheet.pane(rectangle(0.0, outer_edge, width, F64(seal.depth)), :cobalt)
+  for edge in [inner_edge, outer_edge] { sheet.lead([spot(0.0, edge), spot(width, edge)], 4.0) }
+  if stop.has_burst() {
+    sheet.place("breach", breach(stop.narrowest), origin)
+  } else {
+    sheet.place("sliver", sliver(stop.narrowest), origin)
+  }
+
+  sheet.place("branches", leadwork(branches), origin)
+  sheet
+}

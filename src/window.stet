@@ -1,0 +1,74 @@
+// Lays out the whole window: a plaque at the foot, and then a panel for each bend.
+import ./drive { Drive }
+import ./glass { Sheet }
+import ./road
+import ./seal_light
+import ./shape { rectangle, spot }
+
+const width = 1_000.0
+
+// The stone and the border take this much of each side.
+const margin = 80.0
+const inner_width = width - 2.0 * margin
+
+const mullion = 12.0
+const sill_height = 34.0
+const panel_height = seal_light.height + sill_height + 2.0 * mullion
+const head_height = 160.0
+const foot_height = 190.0
+
+// Returns a strip of white glass across the window, with words painted on it.
+fn inscription(words: Str, height: F64) -> Sheet {
+  var sheet = Sheet()
+  strip = rectangle(0.0, 0.0, inner_width, height)
+  sheet.pane(strip, :pearl)
+  sheet.outline(strip, 4.0)
+  sheet.letter(words, shape.middle(strip), (height * 0.62).round())
+  sheet
+}
+
+fn panel(drive: Drive, bend: Size) -> Sheet {
+  var sheet = Sheet()
+  stop = drive.stops[bend]
+  seal_left = (inner_width - seal_light.width) / 2.0
+  sheet.place("seal", seal_light.draw(stop, drive.branches_at(bend)), spot(seal_left, 0.0))
+  words = "Bend {bend + 1}  ·  {stop.height.with_commas()} m  ·  {road.pressure_label(stop.height)}"
+  sheet.place("sill", inscription(words, sill_height), spot(0.0, seal_light.height + mullion))
+  sheet
+}
+
+// Passes the SVG to `add` a panel at a time, from the bottom up, since a long road makes a lot.
+pub fn draw<E>(drive: Drive, dedication: Str, add: fn([u8]) fails E) {
+  foot = head_height + F64(drive.stops.size) * panel_height
+  height = foot + foot_height
+  add("""
+    <svg xmlns='http://www.w3.org/2000/svg' width='{width}' height='{height}' viewBox='0 0 {width} {height}'
+      fill='none' stroke='{glass.lead_color}' stroke-width='1.6' stroke-linejoin='round' stroke-linecap='round'
+      font-family='Georgia, serif' font-weight='bold' text-anchor='middle'>
+    <title>Will the Bag Hold</title>
+    <defs>{glass.gradients().xml()}</defs>
+    <rect width='{width}' height='{height}' fill='#2b2730' stroke='none'/>
+
+    """)
+
+  var frame = Sheet()
+  frame.place("title", inscription("WILL THE BAG HOLD", 64.0), spot(margin, foot))
+  frame.place(
+    "dedication",
+    inscription(dedication, sill_height),
+    spot(margin, foot + 64.0 + mullion),
+  )
+  frame.place(
+    "verdict",
+    inscription(drive.verdict(), 46.0),
+    spot(margin, head_height - 46.0 - mullion),
+  )
+  add(frame.svg.xml())
+  for bend in 0..drive.stops.size {
+    var sheet = Sheet()
+    sheet.place("panel", panel(drive, bend), spot(margin, foot - F64(bend + 1) * panel_height))
+    add(sheet.svg.xml())
+  }
+
+  add("</svg>\n")
+}
