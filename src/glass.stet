@@ -76,10 +76,16 @@ pub type Sheet { pub readonly svg: Html = "" }
 
 pub fn Sheet.new() -> Sheet { Sheet {} }
 
-// Adds a pane with thin lead around it.
+fn fill(polygon: [Spot], glass: Glass) -> Text { "url(#{glass.name}{pick(polygon, shades.size)})" }
+
+// Adds a pane with lead around it.
 pub fn Sheet.pane(edit self, polygon: [Spot], glass: Glass) {
-  fill = "url(#{glass.name}{pick(polygon, shades.size)})"
-  @svg.add("<path d='{shape.path(polygon)}z' fill='{fill}'/>\n")
+  @svg.add("<path d='{shape.path(polygon)}z' fill='{fill(polygon, glass)}'/>\n")
+}
+
+// Adds a pane with only a hairline around it, so that the leadwork near it stands out.
+pub fn Sheet.fine_pane(edit self, polygon: [Spot], glass: Glass) {
+  @svg.add("<path d='{shape.path(polygon)}z' fill='{fill(polygon, glass)}' stroke-width='.7'/>\n")
 }
 
 // Adds a strip of lead, or a line of the dark paint that has the same color.

@@ -1,8 +1,9 @@
 // The middle light of a panel: the seal from close up, with the open air above and the bag below.
 import ./drive { Stop }
 import ./glass { Sheet }
+import ./panes
 import ./seal { Branch, Point }
-import ./shape { Spot, diamond, rectangle, spot }
+import ./shape { Polygon, Spot, diamond, rectangle, spot }
 
 pub const width = F64(seal.width)
 pub const height = 330.0
@@ -18,7 +19,7 @@ fn leadwork(branches: [Branch]) -> Sheet {
   for branch in reverse branches {
     load = 1 + (beyond.get(branch.to) else 0)
     beyond.get_or_insert(branch.from, 0) += load
-    sheet.lead([spot_of(branch.from), spot_of(branch.to)], 3.0 + 1.1 * F64(load).ln())
+    sheet.lead([spot_of(branch.from), spot_of(branch.to)], 2.8 + 1.1 * F64(load).ln())
   }
 
   sheet
@@ -31,8 +32,8 @@ fn sliver(narrowest: Point) -> Sheet {
   tip = spot_of(narrowest)
   half_length = (tip.y - outer_edge) / 2.0
   center = spot(tip.x, outer_edge + half_length)
-  sheet.pane(diamond(center, 17.0, half_length), :pearl)
-  sheet.pane(diamond(center, 11.0, half_length), :ruby)
+  sheet.pane(diamond(center, 18.0, half_length + 13.0), :pearl)
+  sheet.pane(diamond(center, 10.5, half_length), :ruby)
   sheet
 }
 
@@ -43,7 +44,7 @@ fn breach(at: Point) -> Sheet {
     degrees = F64(ray) * 22.0
     jet = [gap, gap + shape.polar(120.0, degrees - 11.0), gap + shape.polar(120.0, degrees + 11.0)]
     sheet.pane(
-      shape.clip(jet, spot(0.0, 0.0), spot(0.0, 1.0)),
+      shape.overlap(jet, rectangle(0.0, 0.0, width, height)),
       if ray % 2 == 0 { :lemon } else { :amber },
     )
   }
@@ -63,12 +64,26 @@ fn open_air(edit sheet: Sheet) {
   }
 }
 
-pub fn draw(stop: Stop, branches: [Branch]) -> Sheet {
+// The seal's glass, which is carried up the window and cut further at each bend.
+pub type SealLight { glass: List<Polygon>, branches_cut: Size = 0 }
+
+pub fn SealLight.new() -> SealLight {
+  SealLight { glass: panes.unbroken(0.0, outer_edge, width, F64(seal.depth)) }
+}
+
+// Draws the next bend's light. `branches` begins with those of the bend below.
+pub fn SealLight.draw(edit self, stop: Stop, branches: [Branch]) -> Sheet {
+  for branch in branches[@branches_cut..] {
+    panes.cut(edit @glass, spot_of(branch.from), spot_of(branch.to))
+  }
+
+  @branches_cut = branches.size
+
   var sheet = Sheet()
   origin = spot(0.0, 0.0)
   open_air(edit sheet)
   sheet.pane(rectangle(0.0, inner_edge, width, height - inner_edge), :umber)
-  sheet.pane(rectangle(0.0, outer_edge, width, F64(seal.depth)), :cobalt)
+  for pane in @glass { sheet.fine_pane(pane, panes.color(pane)) }
   for edge in [inner_edge, outer_edge] { sheet.lead([spot(0.0, edge), spot(width, edge)], 4.0) }
   if stop.has_burst() {
     sheet.place("breach", breach(stop.narrowest), origin)

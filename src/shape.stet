@@ -56,6 +56,16 @@ pub fn clip(polygon: [Spot], origin: Spot, facing: Spot) -> Polygon {
   part
 }
 
+// Returns the part of a convex polygon that's inside a convex frame, whose corners run clockwise.
+pub fn overlap(polygon: [Spot], frame: [Spot]) -> Polygon {
+  var part = copy polygon
+  for at, corner in frame {
+    part = clip(part, corner, (frame[(at + 1) % frame.size] - corner).perpendicular())
+  }
+
+  part
+}
+
 // Returns the source of an SVG path through the spots.
 pub fn path(spots: [Spot]) -> Text {
   "M" + spots.map(each => "{each.x.round_to(1)},{each.y.round_to(1)}").join(" ")

@@ -2,7 +2,7 @@
 import ./drive { Drive }
 import ./glass { Sheet }
 import ./road
-import ./seal_light
+import ./seal_light { SealLight }
 import ./shape { rectangle, spot }
 
 const width = 1_000.0
@@ -27,11 +27,11 @@ fn inscription(words: Str, height: F64) -> Sheet {
   sheet
 }
 
-fn panel(drive: Drive, bend: Size) -> Sheet {
+fn panel(drive: Drive, bend: Size, edit light: SealLight) -> Sheet {
   var sheet = Sheet()
   stop = drive.stops[bend]
   seal_left = (inner_width - seal_light.width) / 2.0
-  sheet.place("seal", seal_light.draw(stop, drive.branches_at(bend)), spot(seal_left, 0.0))
+  sheet.place("seal", light.draw(stop, drive.branches_at(bend)), spot(seal_left, 0.0))
   words = "Bend {bend + 1}  ·  {stop.height.with_commas()} m  ·  {road.pressure_label(stop.height)}"
   sheet.place("sill", inscription(words, sill_height), spot(0.0, seal_light.height + mullion))
   sheet
@@ -64,9 +64,14 @@ pub fn draw<E>(drive: Drive, dedication: Str, add: fn([u8]) fails E) {
     spot(margin, head_height - 46.0 - mullion),
   )
   add(frame.svg.xml())
+  var light = SealLight()
   for bend in 0..drive.stops.size {
     var sheet = Sheet()
-    sheet.place("panel", panel(drive, bend), spot(margin, foot - F64(bend + 1) * panel_height))
+    sheet.place(
+      "panel",
+      panel(drive, bend, edit light),
+      spot(margin, foot - F64(bend + 1) * panel_height),
+    )
     add(sheet.svg.xml())
   }
 

@@ -1,4 +1,4 @@
-# Coral: every arm forks, and they crowd each other. It wastes the air, so bags last longer.
+# Coral: every arm forks, and they crowd each other.
 
 start -> arm -10, arm 10
 wobble 10

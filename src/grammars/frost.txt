@@ -6,17 +6,17 @@
 # forks into a stem that goes straight on, and a twig that turns 60 degrees right at 80% of the size.
 # If several rules have one name, the seed picks among them. Nothing after the arrow ends the branch.
 
-start -> stem -8, stem 0, stem 8
+start -> stem 3, stem 0, stem -3
 wobble 7
 
-stem 22 -> stem 0, twig 60, twig -60
+stem 28 -> stem 0, twig 60, twig -60
+stem 26 -> stem 0, twig 55, twig -55
 stem 20 -> stem 0, twig 60
 stem 20 -> stem 0, twig -60
 
-twig 18 -> twig 0 85%, barb 60, barb -60
-twig 18 -> twig 0 85%, barb 60
-twig 18 -> twig 0 85%, barb -60
-twig 14 -> barb 30, barb -30
+twig 26 -> twig 0 85%, barb 55, barb -55
+twig 24 -> twig 0 90%, barb 55
+twig 24 -> twig 0 90%, barb -55
 
-barb 12 -> barb 0 75%
-barb 10 ->
+barb 15 -> barb 0 70%
+barb 14 ->

@@ -1,6 +1,6 @@
-# Lightning: long jagged bolts that seldom fork. They go far on little air.
+# Lightning: long jagged bolts that throw off sparks.
 
-start -> zig 20, zag -20
+start -> zig 20, zag -20, zig 15
 wobble 14
 
 zig 30 -> zag -45
