@@ -1,4 +1,5 @@
 // The middle light of a panel: the seal from close up, with the open air above and the bag below.
+import ./bag
 import ./drive { Stop }
 import ./glass { Sheet }
 import ./panes
@@ -64,6 +65,17 @@ fn open_air(edit sheet: Sheet) {
   }
 }
 
+// Draws the top of the heap of chips, or what's left of it.
+fn inside(edit sheet: Sheet, has_burst: Bool) {
+  for bay in 0..8 {
+    left = F64(bay) * 60.0
+    sheet.pane(rectangle(left, inner_edge, 60.0, height - inner_edge), :plum)
+    if not has_burst or bay % 3 == 1 {
+      bag.chip(edit sheet, spot(left + 30.0, inner_edge + 26.0), 21.0, F64(bay * 47 % 70 - 35))
+    }
+  }
+}
+
 // The seal's glass, which is carried up the window and cut further at each bend.
 pub type SealLight { glass: List<Polygon>, branches_cut: Size = 0 }
 
@@ -82,7 +94,7 @@ pub fn SealLight.draw(edit self, stop: Stop, branches: [Branch]) -> Sheet {
   var sheet = Sheet()
   origin = spot(0.0, 0.0)
   open_air(edit sheet)
-  sheet.pane(rectangle(0.0, inner_edge, width, height - inner_edge), :umber)
+  inside(edit sheet, stop.has_burst())
   for pane in @glass { sheet.fine_pane(pane, panes.color(pane)) }
   for edge in [inner_edge, outer_edge] { sheet.lead([spot(0.0, edge), spot(width, edge)], 4.0) }
   if stop.has_burst() {

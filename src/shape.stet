@@ -31,6 +31,21 @@ pub fn circle(center: Spot, radius: F64) -> Polygon {
   List.filled_by(corners, corner => center + polar(radius, 360.0 * F64(corner) / F64(corners)))
 }
 
+// Returns a pointed arch whose two arcs have this radius, standing on straight sides.
+pub fn lancet(left: F64, top: F64, width: F64, height: F64, radius: F64) -> Polygon {
+  sweep = (1.0 - width / 2.0 / radius).acos()
+  hub = spot(left + radius, top + radius * sweep.sin())
+  steps = (radius / 10.0).to_int_clamped(6, 64)
+  rising = curve(steps, t => hub + polar(radius, t * sweep.to_degrees() - 90.0))
+  falling = rising[..steps].reversed().map(each => spot(2.0 * left + width - each.x, each.y))
+  rising + falling + [spot(left + width, top + height), spot(left, top + height)]
+}
+
+// Moves spots so that their origin is at `to`, turned clockwise and enlarged.
+pub fn placed(spots: [Spot], to: Spot, degrees: F64, scale: F64) -> List<Spot> {
+  spots.map(each => to + each.rotate(polar(scale, degrees + 90.0)))
+}
+
 pub fn area(polygon: [Spot]) -> F64 {
   var twice = 0.0
   for at, corner in polygon { twice += corner.cross(polygon[(at + 1) % polygon.size]) }
@@ -69,4 +84,11 @@ pub fn overlap(polygon: [Spot], frame: [Spot]) -> Polygon {
 // Returns the source of an SVG path through the spots.
 pub fn path(spots: [Spot]) -> Text {
   "M" + spots.map(each => "{each.x.round_to(1)},{each.y.round_to(1)}").join(" ")
+}
+
+// Returns the far corner of the smallest rectangle that starts at the origin and holds the polygon.
+pub fn far_corner(polygon: [Spot]) -> Spot {
+  var corner = spot(0.0, 0.0)
+  for each in polygon { corner = corner.max(each) }
+  corner
 }

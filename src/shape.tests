@@ -15,3 +15,12 @@ test "a cut loses no glass" (x: i8, y: i8, degrees: u8) {
   parts = area(clip(disc, origin, facing)) + area(clip(disc, origin, facing.scale(-1.0)))
   expect (parts - area(disc)).abs() < 1e-6
 }
+
+test "a lancet fills its width, and has its point at the top" {
+  arch = lancet(0.0, 0.0, 100.0, 300.0, 90.0)
+  expect (far_corner(arch) - spot(100.0, 300.0)).length() < 1e-9
+  expect arch.any(each => (each - spot(50.0, 0.0)).length() < 1e-9)
+  expect (area(overlap(rectangle(-5.0, -5.0, 200.0, 400.0), arch)) - area(arch)).abs() < 1e-6
+}
+
+expect path(placed([spot(0.0, -1.0)], spot(5.0, 5.0), 90.0, 2.0)) == "M7,5"

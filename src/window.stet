@@ -1,9 +1,10 @@
 // Lays out the whole window: a plaque at the foot, and then a panel for each bend.
+import ./bag
 import ./drive { Drive }
 import ./glass { Sheet }
 import ./road
 import ./seal_light { SealLight }
-import ./shape { rectangle, spot }
+import ./shape { Polygon, rectangle, spot }
 
 const width = 1_000.0
 
@@ -14,6 +15,7 @@ const inner_width = width - 2.0 * margin
 const mullion = 12.0
 const sill_height = 34.0
 const panel_height = seal_light.height + sill_height + 2.0 * mullion
+const niche_width = (inner_width - seal_light.width) / 2.0 - mullion
 const head_height = 160.0
 const foot_height = 190.0
 
@@ -27,11 +29,33 @@ fn inscription(words: Str, height: F64) -> Sheet {
   sheet
 }
 
+// Returns a side light: a scene under a pointed arch, with green glass in the corners above it.
+fn niche(scene_in: fn(Polygon) -> Sheet) -> Sheet {
+  var sheet = Sheet()
+  arch = shape.lancet(0.0, 0.0, niche_width, seal_light.height, niche_width * 0.9)
+  sheet.pane(rectangle(0.0, 0.0, niche_width, seal_light.height), :emerald)
+  for x in [17.0, niche_width - 17.0] { sheet.pane(shape.circle(spot(x, 19.0), 10.0), :gold) }
+  sheet.place("scene", scene_in(arch), spot(0.0, 0.0))
+  sheet.outline(arch, 5.0)
+  sheet
+}
+
 fn panel(drive: Drive, bend: Size, edit light: SealLight) -> Sheet {
   var sheet = Sheet()
   stop = drive.stops[bend]
   seal_left = (inner_width - seal_light.width) / 2.0
   sheet.place("seal", light.draw(stop, drive.branches_at(bend)), spot(seal_left, 0.0))
+  state: bag.State = if stop.has_burst() {
+    :torn
+  } else {
+    :whole(bag.plumpness(drive.packed_at, stop.height))
+  }
+
+  sheet.place(
+    "shrine",
+    niche(arch => bag.shrine(arch, state)),
+    spot(inner_width - niche_width, 0.0),
+  )
   words = "Bend {bend + 1}  ·  {stop.height.with_commas()} m  ·  {road.pressure_label(stop.height)}"
   sheet.place("sill", inscription(words, sill_height), spot(0.0, seal_light.height + mullion))
   sheet

@@ -59,6 +59,7 @@ test "the picture keeps the rules" (starter: Starter, seed: Int, bends: Bends) {
     farthest = ends.map(end => end.1).min() else inner_edge
     has_burst = farthest == outer_edge
     expect groups(panel, "breach").size == if has_burst { 1 } else { 0 }
+    expect panel.contains("torn-bag") == has_burst and panel.contains("whole-bag") != has_burst
     rubies = panel.lines().filter(line => line.contains("url(#ruby"))
     expect rubies.size == if has_burst { 0 } else { 1 }
     for ruby in rubies {
