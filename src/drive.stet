@@ -15,6 +15,17 @@ pub fn Drive.branches_at(self, bend: Size) -> [Branch] { @branches[..@stops[bend
 // Returns the bend at which the bag burst, counting from 0, or none if it held.
 pub fn Drive.burst_bend(self) -> Int? { @stops.find_where(stop => stop.has_burst()) }
 
+// Returns how far a bend is from the drive's lowest point to its highest, from 0 to 1.
+pub fn Drive.climbed(self, bend: Size) -> F64 {
+  var lowest = @packed_at, highest = @packed_at
+  for stop in @stops {
+    lowest = min(lowest, stop.height)
+    highest = max(highest, stop.height)
+  }
+
+  if lowest == highest { 0.0 } else { F64(@stops[bend].height - lowest) / F64(highest - lowest) }
+}
+
 pub fn Drive.verdict(self) -> Text {
   if @burst_bend() is some(bend) {
     "The bag burst at bend {bend + 1} of {@stops.size}, at {@stops[bend].height.with_commas()} m"

@@ -45,3 +45,9 @@ test "the verdict names the bend, or what's left of the seal" {
   expect drive_with(:frost, 1, [10, 5_000, 20]).verdict()
     == "The bag burst at bend 2 of 3, at 5,000 m"
 }
+
+test "the climb is measured from the lowest point, even on a flat road" {
+  dipping = drive_with(:frost, 1, [100, -100, 300])
+  expect [0, 1, 2].map(bend => dipping.climbed(bend)) == [0.5, 0.0, 1.0]
+  expect drive_with(:frost, 1, [0]).climbed(0) == 0.0
+}

@@ -93,6 +93,12 @@ pub fn Sheet.lead(edit self, line: [Spot], width: F64) {
   @svg.add("<path d='{shape.path(line)}' stroke-width='{width.round_to(1)}'/>\n")
 }
 
+// Adds a narrow strip of glass that follows a line.
+pub fn Sheet.ribbon(edit self, line: [Spot], width: F64, glass: Glass) {
+  color = glass.lightened(0.0).text()
+  @svg.add("<path d='{shape.path(line)}' stroke-width='{width.round_to(1)}' stroke='{color}'/>\n")
+}
+
 pub fn Sheet.outline(edit self, polygon: [Spot], width: F64) {
   @lead(polygon + polygon[..1], width)
 }

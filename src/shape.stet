@@ -1,4 +1,5 @@
 // Polygons, for cutting glass. As in SVG, y runs down the page.
+import random
 import vectors { Vec2 }
 
 pub type Spot = Vec2<F64>
@@ -29,6 +30,12 @@ pub fn diamond(center: Spot, half_width: F64, half_height: F64) -> Polygon {
 pub fn circle(center: Spot, radius: F64) -> Polygon {
   corners = (8.0 + radius / 2.0).to_int_clamped(8, 96)
   List.filled_by(corners, corner => center + polar(radius, 360.0 * F64(corner) / F64(corners)))
+}
+
+pub fn star(center: Spot, far: F64, near: F64, points: Size) -> Polygon {
+  List.filled_by(2 * points, corner => {
+    center + polar(if corner % 2 == 0 { far } else { near }, 180.0 * F64(corner) / F64(points))
+  })
 }
 
 // Returns a pointed arch whose two arcs have this radius, standing on straight sides.
@@ -91,4 +98,29 @@ pub fn far_corner(polygon: [Spot]) -> Spot {
   var corner = spot(0.0, 0.0)
   for each in polygon { corner = corner.max(each) }
   corner
+}
+
+// Breaks a convex polygon, whose coordinates are positive, into uneven panes about `pitch` across.
+// Each is the part that's nearest to one of some scattered sites.
+pub fn mosaic(polygon: [Spot], pitch: F64, seed: Int) -> List<Polygon> {
+  var rng = random.new(seed), sites = List<Spot>()
+  cells = far_corner(polygon).scale(1.0 / pitch)
+  rows = cells.y.ceil().to_int() else panic("a polygon is finite")
+  columns = cells.x.ceil().to_int() else panic("a polygon is finite")
+  for row in 0..rows {
+    for column in 0..columns {
+      sites.push(spot(F64(column) + rng.float(), F64(row) + rng.float()).scale(pitch))
+    }
+  }
+
+  sites.filter_map(site => {
+    var pane = copy polygon
+    for other in sites {
+      if 0.0 < (other - site).length() < 3.0 * pitch {
+        pane = clip(pane, site.mix(other, 0.5), site - other)
+      }
+    }
+
+    if pane.size >= 3 { pane } else { none }
+  })
 }

@@ -24,3 +24,10 @@ test "a lancet fills its width, and has its point at the top" {
 }
 
 expect path(placed([spot(0.0, -1.0)], spot(5.0, 5.0), 90.0, 2.0)) == "M7,5"
+
+test "a mosaic covers its polygon once" (seed: Int) {
+  arch = lancet(0.0, 0.0, 168.0, 330.0, 150.0)
+  panes = mosaic(arch, 34.0, seed)
+  expect panes.size > 30
+  expect (panes.sum(pane => area(pane)) - area(arch)).abs() < 1e-6
+}

@@ -3,6 +3,7 @@ import ./bag
 import ./drive { Drive }
 import ./glass { Sheet }
 import ./road
+import ./scenery
 import ./seal_light { SealLight }
 import ./shape { Polygon, rectangle, spot }
 
@@ -45,6 +46,8 @@ fn panel(drive: Drive, bend: Size, edit light: SealLight) -> Sheet {
   stop = drive.stops[bend]
   seal_left = (inner_width - seal_light.width) / 2.0
   sheet.place("seal", light.draw(stop, drive.branches_at(bend)), spot(seal_left, 0.0))
+  climbed = drive.climbed(bend)
+  sheet.place("mountain", niche(arch => scenery.draw(arch, stop.height, climbed)), spot(0.0, 0.0))
   state: bag.State = if stop.has_burst() {
     :torn
   } else {
