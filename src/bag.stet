@@ -15,8 +15,8 @@ pub fn plumpness(packed_at: Height, height: Height) -> F64 {
 
 // Draws a wavy, ridged chip that's about twice `size` long.
 pub fn chip(edit sheet: Sheet, at: Spot, size: F64, degrees: F64, glass: Glass = :lemon) {
-  rim = curve(17, t => {
-    round = polar(1.0 + 0.05 * (t * 1_800.0).to_radians().sin(), t * 360.0)
+  rim = curve(24, t => {
+    round = polar(1.0 + 0.035 * (t * 1_800.0).to_radians().sin(), t * 360.0)
     spot(round.x, round.y * 0.74 + 0.2 * round.x * round.x - 0.1)
   })
 

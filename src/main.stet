@@ -69,7 +69,10 @@ fn run(options: Options) -> u8 {
 
   splits = frost.grow(grammar.parse(source), options.seed)
   trip = drive.along(options.packed_at, options.road(), splits)
-  io.save_or_print(options.out?.path(), add => window.draw(trip, options.dedication(), add))
+  io.save_or_print(
+    options.out?.path(),
+    add => window.draw(trip, options.seed, options.dedication(), add),
+  )
   io.print_error("{trip.verdict()}.")
   0
 }

@@ -48,6 +48,12 @@ pub fn lancet(left: F64, top: F64, width: F64, height: F64, radius: F64) -> Poly
   rising + falling + [spot(left + width, top + height), spot(left, top + height)]
 }
 
+// Returns a slice of a ring, between two distances from `center` and two bearings in degrees.
+pub fn sector(center: Spot, near: F64, far: F64, from: F64, to: F64) -> Polygon {
+  outer = curve(6, t => center + polar(far, from + (to - from) * t))
+  outer + curve(6, t => center + polar(near, to + (from - to) * t))
+}
+
 // Moves spots so that their origin is at `to`, turned clockwise and enlarged.
 pub fn placed(spots: [Spot], to: Spot, degrees: F64, scale: F64) -> List<Spot> {
   spots.map(each => to + each.rotate(polar(scale, degrees + 90.0)))

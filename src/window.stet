@@ -1,8 +1,9 @@
-// Lays out the whole window: a plaque at the foot, and then a panel for each bend.
+// Lays out the whole window: a plaque at the foot, a panel for each bend, and the rose on top.
 import ./bag
 import ./drive { Drive }
 import ./glass { Sheet }
 import ./road
+import ./rose
 import ./scenery
 import ./seal_light { SealLight }
 import ./shape { Polygon, rectangle, spot }
@@ -17,8 +18,14 @@ const mullion = 12.0
 const sill_height = 34.0
 const panel_height = seal_light.height + sill_height + 2.0 * mullion
 const niche_width = (inner_width - seal_light.width) / 2.0 - mullion
-const head_height = 160.0
+const head_height = 1_068.0
 const foot_height = 190.0
+
+// The pointed arch of the head, inside the border.
+const arch_top = 84.0
+const arch_radius = 620.0
+
+const verdict_height = 46.0
 
 // Returns a strip of white glass across the window, with words painted on it.
 fn inscription(words: Str, height: F64) -> Sheet {
@@ -64,8 +71,30 @@ fn panel(drive: Drive, bend: Size, edit light: SealLight) -> Sheet {
   sheet
 }
 
+fn head(drive: Drive, seed: Int) -> Sheet {
+  var sheet = Sheet()
+  verdict_top = head_height - verdict_height - mullion
+  arch_bottom = verdict_top - mullion
+  arch = shape.lancet(margin, arch_top, inner_width, arch_bottom - arch_top, arch_radius)
+  for at, pane in shape.mosaic(arch, 44.0, seed) {
+    sheet.pane(pane, if at % 3 == 0 { :pine } else { :emerald })
+  }
+
+  corners = [
+    spot(margin + 62.0, arch_bottom - 62.0),
+    spot(width - margin - 62.0, arch_bottom - 62.0),
+  ]
+  for at in corners { rose.quatrefoil(edit sheet, at, 52.0) }
+  rose.quatrefoil(edit sheet, spot(width / 2.0, arch_top + 66.0), 42.0)
+
+  flower = if drive.burst_bend() is none { rose.enthroned() } else { rose.golden_tree(seed) }
+  sheet.place("rose", flower, spot(width / 2.0, arch_bottom - rose.radius - 4.0))
+  sheet.place("verdict", inscription(drive.verdict(), verdict_height), spot(margin, verdict_top))
+  sheet
+}
+
 // Passes the SVG to `add` a panel at a time, from the bottom up, since a long road makes a lot.
-pub fn draw<E>(drive: Drive, dedication: Str, add: fn([u8]) fails E) {
+pub fn draw<E>(drive: Drive, seed: Int, dedication: Str, add: fn([u8]) fails E) {
   foot = head_height + F64(drive.stops.size) * panel_height
   height = foot + foot_height
   add("""
@@ -85,11 +114,7 @@ pub fn draw<E>(drive: Drive, dedication: Str, add: fn([u8]) fails E) {
     inscription(dedication, sill_height),
     spot(margin, foot + 64.0 + mullion),
   )
-  frame.place(
-    "verdict",
-    inscription(drive.verdict(), 46.0),
-    spot(margin, head_height - 46.0 - mullion),
-  )
+  frame.place("head", head(drive, seed), spot(0.0, 0.0))
   add(frame.svg.xml())
   var light = SealLight()
   for bend in 0..drive.stops.size {

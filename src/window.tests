@@ -6,7 +6,7 @@ import ./road { Height }
 fn svg_of(starter: Starter, seed: Int, heights: [Height]) -> Text {
   var bytes = List<u8>()
   splits = frost.grow(starter.grammar(), seed)
-  draw(drive.along(0, heights, splits), "a test", piece => bytes.extend(piece))
+  draw(drive.along(0, heights, splits), seed, "a test", piece => bytes.extend(piece))
   bytes.into_text() else panic("SVG is text")
 }
 
@@ -72,6 +72,7 @@ test "the picture keeps the rules" (starter: Starter, seed: Int, bends: Bends) {
     highest = max(highest, bends[at].height)
   }
 
+  expect svg.contains("golden-tree") == has_burst and svg.contains("enthroned") != has_burst
   expect svg.contains("The bag burst") == has_burst and svg.contains("The bag held") != has_burst
 }
 
