@@ -1,5 +1,6 @@
 // Lays out the whole window: a plaque at the foot, a panel for each bend, and the rose on top.
 import ./bag
+import ./border
 import ./drive { Drive }
 import ./glass { Sheet }
 import ./road
@@ -19,12 +20,13 @@ const sill_height = 34.0
 const panel_height = seal_light.height + sill_height + 2.0 * mullion
 const niche_width = (inner_width - seal_light.width) / 2.0 - mullion
 const head_height = 1_068.0
-const foot_height = 190.0
+const foot_height = 150.0
 
 // The pointed arch of the head, inside the border.
 const arch_top = 84.0
 const arch_radius = 620.0
 
+const title_height = 64.0
 const verdict_height = 46.0
 
 // Returns a strip of white glass across the window, with words painted on it.
@@ -66,6 +68,7 @@ fn panel(drive: Drive, bend: Size, edit light: SealLight) -> Sheet {
     niche(arch => bag.shrine(arch, state)),
     spot(inner_width - niche_width, 0.0),
   )
+  border.sides(edit sheet, 0.0, inner_width, 0.0, panel_height)
   words = "Bend {bend + 1}  ·  {stop.height.with_commas()} m  ·  {road.pressure_label(stop.height)}"
   sheet.place("sill", inscription(words, sill_height), spot(0.0, seal_light.height + mullion))
   sheet
@@ -86,6 +89,8 @@ fn head(drive: Drive, seed: Int) -> Sheet {
   ]
   for at in corners { rose.quatrefoil(edit sheet, at, 52.0) }
   rose.quatrefoil(edit sheet, spot(width / 2.0, arch_top + 66.0), 42.0)
+
+  border.arch(edit sheet, margin, width - margin, arch_top, head_height, arch_radius)
 
   flower = if drive.burst_bend() is none { rose.enthroned() } else { rose.golden_tree(seed) }
   sheet.place("rose", flower, spot(width / 2.0, arch_bottom - rose.radius - 4.0))
@@ -108,11 +113,18 @@ pub fn draw<E>(drive: Drive, seed: Int, dedication: Str, add: fn([u8]) fails E) 
     """)
 
   var frame = Sheet()
-  frame.place("title", inscription("WILL THE BAG HOLD", 64.0), spot(margin, foot))
+  frame.place("title", inscription("WILL THE BAG HOLD", title_height), spot(margin, foot))
   frame.place(
     "dedication",
     inscription(dedication, sill_height),
-    spot(margin, foot + 64.0 + mullion),
+    spot(margin, foot + title_height + mullion),
+  )
+  border.sides(
+    edit frame,
+    margin,
+    width - margin,
+    foot,
+    foot + title_height + mullion + sill_height,
   )
   frame.place("head", head(drive, seed), spot(0.0, 0.0))
   add(frame.svg.xml())
