@@ -10,10 +10,10 @@
 
 ## Rules that must always hold
 1. Each panel keeps every branch from the one below.
-2. Branches grow only when the road reaches a new height, and while the bag is whole they always
-   grow there.
+2. Branches grow only when the road reaches a new height.
 3. The bag bursts exactly when a branch touches the outer edge, and the rose window tells the truth
    about it.
 4. While the bag holds, each panel has a single ruby sliver, at the narrowest stretch of seal.
 5. Branches only ever divide the panes, and a smaller pane is never cooler.
 6. The same road, seed and grammar always give the same window.
+7. Whether the bag holds depends on how high the road goes, and not on how many bends it has.

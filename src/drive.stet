@@ -43,21 +43,41 @@ spec fn count_below(stops: [Stop], bend: Int) -> Int {
   if bend == 0 { 0 } else { stops[bend - 1].branch_count }
 }
 
-spec fn grows_as_it_should(packed_at: Int, heights: [Height], stops: [Stop], bend: Int) -> Bool {
+// Branches grow only at a new height with the bag still whole. There they do grow, if the air is
+// pushing hard enough for the next split.
+spec fn grows_as_it_should(
+  packed_at: Height,
+  heights: [Height],
+  splits: [Split],
+  stops: [Stop],
+  bend: Int,
+) -> Bool {
+  count = count_below(stops, bend)
   was_whole = bend == 0 or not stops[bend - 1].has_burst()
-  has_grown = stops[bend].branch_count > count_below(stops, bend)
-  has_grown == (was_whole and is_new_height(packed_at, heights, bend))
+  may_grow = was_whole and is_new_height(packed_at, heights, bend)
+  is_due = count < splits.size and splits[count].pascals <= push(packed_at, heights[bend])
+  if stops[bend].branch_count > count { may_grow } else { not (may_grow and is_due) }
 }
 
-// Returns how many splits are open once the road has reached a new height. The air always opens
-// at least one more.
+// Returns how much harder the air inside pushes than the air outside, in pascals.
+fn push(packed_at: Height, height: Height) -> F64 {
+  road.pressure(packed_at) - road.pressure(height)
+}
+
+// So that a small climb shows, it may open one split this many pascals early, which is about 350 m.
+// The last split never opens early, so the ending depends only on how high the road goes.
+const head_start = 4_000.0
+
+// Returns how many splits are open once the road has reached a new height.
 fn pry(splits: [Split], open: Size, pascals: F64) -> Size {
   require open < splits.size
-  claim open < result <= splits.size
+  claim open <= result <= splits.size
+  claim if splits[open].pascals <= pascals { result > open }
 
-  var count = open + 1
+  var count = open
   while count < splits.size and splits[count].pascals <= pascals { count += 1 }
-  count
+  is_nearly_due = open < splits.size - 1 and splits[open].pascals <= pascals + head_start
+  if count == open and is_nearly_due { open + 1 } else { count }
 }
 
 // Carries a bag that was packed at one height along a road. `splits` come from `frost.grow`.
@@ -74,8 +94,10 @@ pub fn along(packed_at: Height, heights: [Height], splits: [Split]) -> Drive {
     count_below(result.stops, bend) <= stop.branch_count <= result.branches.size
   }
 
-  // Branches grow exactly when the road reaches a new height with the bag still whole.
-  claim every bend in 0..heights.size { grows_as_it_should(packed_at, heights, result.stops, bend) }
+  // Branches grow only when the road reaches a new height.
+  claim every bend in 0..heights.size {
+    grows_as_it_should(packed_at, heights, splits, result.stops, bend)
+  }
 
   // The ruby is at the narrowest stretch, and the bag has burst exactly if a branch is through.
   claim every stop in result.stops {
@@ -110,13 +132,15 @@ pub fn along(packed_at: Height, heights: [Height], splits: [Split]) -> Drive {
       stop.branch_count <= open and is_narrowest(stop.narrowest, branches[..stop.branch_count])
     }
 
-    invariant every earlier in 0..bend { grows_as_it_should(packed_at, heights, stops, earlier) }
+    invariant every earlier in 0..bend {
+      grows_as_it_should(packed_at, heights, splits, stops, earlier)
+    }
 
     prove (height > highest) == is_new_height(packed_at, heights, bend)
     if height > highest {
       highest = height
       if narrowest.y < seal.depth {
-        open = pry(splits, open, road.pressure(packed_at) - road.pressure(height))
+        open = pry(splits, open, push(packed_at, height))
         narrowest = seal.narrowest(branches[..open])
       }
     }

@@ -51,3 +51,32 @@ test "the climb is measured from the lowest point, even on a flat road" {
   expect [0, 1, 2].map(bend => dipping.climbed(bend)) == [0.5, 0.0, 1.0]
   expect drive_with(:frost, 1, [0]).climbed(0) == 0.0
 }
+
+test "a thousand tiny steps don't burst the bag on a hill" {
+  expect drive_with(:frost, 1, List.filled_by(1_000, step => Height(step))).burst_bend() is none
+}
+
+type Summit = Int where 2_000 <= it <= 4_000
+
+test "the ending depends on how high the road goes, and not on its bends" (
+  starter: Starter,
+  seed: Int,
+  summit: Summit,
+) {
+  splits = frost.grow(starter.grammar(), seed)
+  winding = along(0, List.filled_by(summit + 1, step => Height(step)), splits)
+  expect winding.stops[summit].has_burst() == along(0, [summit], splits).stops[0].has_burst()
+}
+
+test "on an ordinary road, every new height pries a little farther" {
+  for seed in 0..50 {
+    trip = drive_with(:frost, seed, road.invent(seed, 12))
+    var highest = 0, count = 0
+    for stop in trip.stops {
+      expect (stop.branch_count > count) == (stop.height > highest)
+      if stop.has_burst() { break }
+      highest = max(highest, stop.height)
+      count = stop.branch_count
+    }
+  }
+}

@@ -3,10 +3,13 @@ import ./frost
 import ./grammar { Starter }
 import ./road { Height }
 
-fn svg_of(starter: Starter, seed: Int, heights: [Height]) -> Text {
+fn drive_with(starter: Starter, seed: Int, heights: [Height]) -> Drive {
+  drive.along(0, heights, frost.grow(starter.grammar(), seed))
+}
+
+fn svg_of(trip: Drive) -> Text {
   var bytes = List<u8>()
-  splits = frost.grow(starter.grammar(), seed)
-  draw(drive.along(0, heights, splits), seed, "a test", piece => bytes.extend(piece))
+  draw(trip, 1, "a test", piece => bytes.extend(piece))
   bytes.into_text() else panic("SVG is text")
 }
 
@@ -45,7 +48,8 @@ type Bends = List<Bend> where 1 <= it.size <= 5
 
 test "the picture keeps the rules" (starter: Starter, seed: Int, bends: Bends) {
   set_time_limit(120s)
-  svg = svg_of(starter, seed, bends.map(bend => bend.height))
+  trip = drive_with(starter, seed, bends.map(bend => bend.height))
+  svg = svg_of(trip)
   panels = groups(svg, "panel")
   expect panels.size == bends.size
   (outer_edge, inner_edge) = (40.0, 280.0)
@@ -53,7 +57,8 @@ test "the picture keeps the rules" (starter: Starter, seed: Int, bends: Bends) {
   for at, panel in panels {
     branches = drawn_branches(panel)
     expect below.all(branch => branches.has(branch))
-    expect (branches.size > below.size) == (bends[at].height > highest and not has_burst)
+    expect branches.size == trip.stops[at].branch_count
+    if branches.size > below.size { expect bends[at].height > highest and not has_burst }
 
     ends = branches.flat_map(branch => branch)
     farthest = ends.map(end => end.1).min() else inner_edge
@@ -77,7 +82,7 @@ test "the picture keeps the rules" (starter: Starter, seed: Int, bends: Bends) {
 }
 
 test "the window is read from the bottom" {
-  panels = groups(svg_of(:frost, 1, [1_000, 3_000]), "panel")
+  panels = groups(svg_of(drive_with(:frost, 1, [1_000, 3_000])), "panel")
   expect panels[0].contains("Bend 1  ·  1,000 m  ·  897 hPa")
   expect panels[1].contains("Bend 2  ·  3,000 m  ·  703 hPa")
   tops = panels.map(panel => between(panel, "translate(80 ", ")").to_int() else panic("no top"))
