@@ -4,7 +4,7 @@ import random
 import ./grammar { Grammar, Rule, Shoot }
 import ./seal { Across, Branch, Outward, Point }
 
-// What it takes to pry open one unit of length. A bag from sea level bursts at about 2,750 m.
+// What it takes to pry open one unit of length. A bag from sea level bursts at about 2,700 m.
 const pascals_per_unit = 132.0
 
 // A branch isn't grown if it would end closer than this to another. So a seal has room for only so

@@ -17,7 +17,7 @@ data Options {
   seed: Int = 1,            // chooses the invented road and the way the splits fork
   bends: BendCount?,        // how many bends to invent (6 if left out)
   packed_at: Height = 0,    // the height at which the bag was sealed
-  grammar: Starter?,        // a starter grammar (frost if left out)
+  grammar: Starter?,        // a starter grammar, or else frost
   grammar_file: cli.File?,  // a grammar of your own
   print_grammar: Bool,      // write out the grammar, for you to edit, in place of a window
 }

@@ -27,7 +27,7 @@ pub fn invent(seed: Int, bend_count: BendCount) -> List<Height> {
     leeway = min((pass - foot) / (bend_count - 1) / 4, 150)
     on_slope = foot + (pass - foot) * bend / (bend_count - 1)
     may_dip = bend >= 2 and heights[bend - 1] > heights[bend - 2]
-    if may_dip and rng.chance(0.12) {
+    if may_dip and rng.chance(0.07) {
       heights.push(heights[bend - 1] - rng.between(1, 1 + 2 * leeway))
     } else {
       heights.push(on_slope + rng.between(-leeway, leeway))
