@@ -2,8 +2,29 @@
 # Tries the built program, $PROGRAM, in an empty folder.
 set -eu
 
+expect_svg() {
+  python3 -c 'import sys, xml.dom.minidom; xml.dom.minidom.parse(sys.argv[1])' "$1"
+  if grep -qE 'NaN|Infinity' "$1"; then echo "$1 has a number that isn't finite"; exit 1; fi
+}
+
 "$PROGRAM" --help | grep -q usage
 
 "$PROGRAM" 400 1200 5000 -o window.svg 2> verdict
 test "$(cat verdict)" = "The bag burst at bend 3 of 3, at 5,000 m."
 "$PROGRAM" 400 1200 5000 2> /dev/null | cmp - window.svg
+expect_svg window.svg
+
+# The most extreme heights.
+"$PROGRAM" --packed-at -100000 -100000 100000 -o up.svg
+"$PROGRAM" --packed-at 100000 100000 -100000 -o down.svg
+expect_svg up.svg
+expect_svg down.svg
+
+# A grammar that forks eight ways at every step fills the seal, and then stops.
+echo 'start -> a 0, a 0, a 0
+a 6 -> a 0, a 45, a 90, a 135, a 180, a -135, a -90, a -45' > dense.txt
+"$PROGRAM" --grammar-file dense.txt 1000 9000 -o dense.svg
+expect_svg dense.svg
+
+# The longest invented road makes most of a gigabyte, so it's counted and not saved.
+test "$("$PROGRAM" --bends 10000 | grep -c "class='panel'")" = 10000
