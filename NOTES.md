@@ -17,3 +17,20 @@
 5. Branches only ever divide the panes, and a smaller pane is never cooler.
 6. The same road, seed and grammar always give the same window.
 7. Whether the bag holds depends on how high the road goes, and not on how many bends it has.
+
+## Other rules
+- A new height is one above every earlier bend, and above where the bag was packed.
+- A split opens when the pressure is enough for it. A small climb that opens none may open the next
+  one up to about 350 m early, unless that one would burst the bag. So a very small climb may show
+  no growth, and a climb may add side branches without shortening the ruby.
+- If two branches tie for the narrowest stretch, the older one has the ruby. With no branches, the
+  ruby spans the middle of the seal.
+- A branch isn't grown if it would cross another, end within 5 of one, leave by a side or the inner
+  edge, or be no longer than 5. One that gets closer than 10 to the outer edge tears through.
+- If every branch has stopped, the grammar's first root starts again from the narrowest stretch,
+  heading straight out.
+- Heights are whole meters within 100,000 of sea level. An invented road has 1 to 10,000 bends, and
+  ends at its highest, between 2,300 and 3,200 m.
+- The seed is 1 unless one is given. It shapes the splits on a given road too.
+- A wrong command line or grammar exits with 2, and a file that can't be read or written with 1.
+  `--out` may not name the grammar file.
