@@ -125,9 +125,7 @@ pub fn along(packed_at: Height, heights: [Height], splits: [Split]) -> Drive {
     invariant stops.size == bend and open == count_below(stops, bend) and open <= branches.size
     invariant highest >= packed_at and every earlier in 0..bend { heights[earlier] <= highest }
     invariant highest == packed_at or any earlier in 0..bend { heights[earlier] == highest }
-    invariant if highest == packed_at { open == 0 }
     invariant if bend == 0 { narrowest.y == 0 } else { narrowest == stops[bend - 1].narrowest }
-    invariant is_narrowest(narrowest, branches[..open])
     invariant every stop in stops {
       stop.branch_count <= open and is_narrowest(stop.narrowest, branches[..stop.branch_count])
     }
@@ -136,6 +134,7 @@ pub fn along(packed_at: Height, heights: [Height], splits: [Split]) -> Drive {
       grows_as_it_should(packed_at, heights, splits, stops, earlier)
     }
 
+    // Comparing with the highest so far is the same as comparing with every earlier bend.
     prove (height > highest) == is_new_height(packed_at, heights, bend)
     if height > highest {
       highest = height

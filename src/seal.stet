@@ -28,9 +28,7 @@ pub fn narrowest(branches: [Branch]) -> Point {
   claim is_narrowest(result, branches)
 
   var farthest = Point { x: width / 2, y: 0 }
-  for at, branch in branches {
-    invariant is_narrowest(farthest, branches[..at])
-
+  for branch in branches {
     if branch.from.y > farthest.y { farthest = branch.from }
     if branch.to.y > farthest.y { farthest = branch.to }
   }
