@@ -1,7 +1,10 @@
 // These tests read the rules back from the finished SVG, which the claims don't reach.
 import ./frost
-import ./grammar { Starter }
+import ./grammar { Grammar, Starter }
+import ./picture { between, corners, group, groups }
 import ./road { Height }
+import ./samples { Factory, OwnGrammar, Rises }
+import ./shape { Spot }
 
 fn drive_with(starter: Starter, seed: Int, heights: [Height]) -> Drive {
   drive.along(0, heights, frost.grow(starter.grammar(), seed))
@@ -13,25 +16,69 @@ fn svg_of(trip: Drive) -> Text {
   bytes.into_text() else panic("SVG is text")
 }
 
-// Returns what follows the opening of each group that has this class.
-fn groups(svg: Str, class: Str) -> List<Text> {
-  svg.split_text("<g class='{class}'").list()[1..].map(part => "{part}")
+const outer_edge = 40.0
+const inner_edge = 280.0
+
+// Returns the oldest of the tips that are nearest to the outer edge.
+fn farthest_tip(branches: [List<Spot>]) -> Spot {
+  var farthest = spot(240.0, inner_edge)
+  for end in branches.flat_map(branch => branch) {
+    if end.y < farthest.y { farthest = end }
+  }
+
+  farthest
 }
 
-fn between(text: Str, before: Str, after: Str) -> Text {
-  (text.cut_text(before).1 else panic("no {before}")).cut_text(after).0
+// Checks that a panel has one ruby, from the tip to the outer edge, or else a breach at the tip.
+fn expect_ruby_or_breach(panel: Str, tip: Spot) {
+  has_burst = tip.y == outer_edge
+  expect groups(panel, "breach").size == if has_burst { 1 } else { 0 }
+  expect panel.contains("torn-bag") == has_burst and panel.contains("whole-bag") != has_burst
+  expect panel.count("url(#ruby") == if has_burst { 0 } else { 1 }
+  mark = group(panel, if has_burst { "breach" } else { "sliver" })
+  expect picture.is_unmoved(mark) and picture.is_unmoved(group(panel, "branches"))
+  if has_burst {
+    expect mark.lines()[1..].all(ray => corners(ray).has(tip))
+  } else {
+    ruby = mark.lines().last() else panic("an empty sliver")
+    [top, right, bottom, left] = corners(ruby) else panic("a sliver has four corners")
+    expect ruby.contains("url(#ruby") and top == spot(tip.x, outer_edge) and bottom == tip
+    expect left.x < tip.x < right.x
+  }
 }
 
-// Returns the corners of the path on this line of the SVG.
-fn corners(line: Str) -> List<(F64, F64)> {
-  between(line, "d='M", "'").trim_suffix("z").words().map(pair => {
-    (x, y) = pair.cut(',')
-    (x.to_float() else panic("no x"), y?.to_float() else panic("no y"))
-  })
-}
+fn expect_rules(grammar: Grammar, seed: Int, packed_at: Height, heights: [Height]) {
+  trip = drive.along(packed_at, heights, frost.grow(grammar, seed))
+  svg = svg_of(trip)
+  panels = groups(svg, "panel")
+  expect panels.size == heights.size
+  var below = List<List<Spot>>(), highest = packed_at, burst_bend: Int? = none
+  for at, panel in panels {
+    branches = picture.branches(panel)
+    expect branches.first_items(below.size) == below
+    expect branches == trip.branches_at(at).map(branch => {
+      [branch.from, branch.to].map(end => spot(F64(end.x), inner_edge - F64(end.y)))
+    })
 
-fn drawn_branches(panel: Str) -> List<List<(F64, F64)>> {
-  between(groups(panel, "branches")[0], "\n", "</g>").lines().map(line => corners(line))
+    if branches.size > below.size { expect heights[at] > highest and burst_bend is none }
+    tip = farthest_tip(branches)
+    expect_ruby_or_breach(panel, tip)
+    if tip.y == outer_edge and burst_bend is none { burst_bend = at }
+    below = branches
+    highest = max(highest, heights[at])
+  }
+
+  has_burst = burst_bend is not none
+  expect svg.contains("golden-tree") == has_burst and svg.contains("enthroned") != has_burst
+  expect svg.contains("The bag burst") == has_burst and svg.contains("The bag held") != has_burst
+  spare = ((farthest_tip(below).y - outer_edge) * 100.0 / 240.0).floor()
+  expect group(svg, "verdict").contains(
+    if burst_bend is some(at) {
+      ">The bag burst at bend {at + 1} of {heights.size}, at {heights[at].with_commas()} m<"
+    } else {
+      ">The bag held, with {spare}% of its seal to spare<"
+    }
+  )
 }
 
 // Few heights, so that dips and ties are common.
@@ -48,37 +95,22 @@ type Bends = List<Bend> where 1 <= it.size <= 5
 
 test "the picture keeps the rules" (starter: Starter, seed: Int, bends: Bends) {
   set_time_limit(120s)
-  trip = drive_with(starter, seed, bends.map(bend => bend.height))
-  svg = svg_of(trip)
-  panels = groups(svg, "panel")
-  expect panels.size == bends.size
-  (outer_edge, inner_edge) = (40.0, 280.0)
-  var below = List<List<(F64, F64)>>(), highest = 0, has_burst = false
-  for at, panel in panels {
-    branches = drawn_branches(panel)
-    expect below.all(branch => branches.has(branch))
-    expect branches.size == trip.stops[at].branch_count
-    if branches.size > below.size { expect bends[at].height > highest and not has_burst }
+  expect_rules(starter.grammar(), seed, 0, bends.map(bend => bend.height))
+}
 
-    ends = branches.flat_map(branch => branch)
-    farthest = ends.map(end => end.1).min() else inner_edge
-    has_burst = farthest == outer_edge
-    expect groups(panel, "breach").size == if has_burst { 1 } else { 0 }
-    expect panel.contains("torn-bag") == has_burst and panel.contains("whole-bag") != has_burst
-    rubies = panel.lines().filter(line => line.contains("url(#ruby"))
-    expect rubies.size == if has_burst { 0 } else { 1 }
-    for ruby in rubies {
-      [top, _, bottom, _] = corners(ruby) else panic("a sliver has four corners")
-      expect top == (bottom.0, outer_edge) and bottom.1 == farthest
-      expect ends.is_empty() or ends.has(bottom)
-    }
+test "the picture keeps the rules for any grammar, wherever the bag was packed" (
+  own: OwnGrammar,
+  seed: Int,
+  factory: Factory,
+  rises: Rises,
+) {
+  set_time_limit(120s)
+  expect_rules(own.grammar(), seed, factory.height, factory.road(rises))
+}
 
-    below = branches
-    highest = max(highest, bends[at].height)
-  }
-
-  expect svg.contains("golden-tree") == has_burst and svg.contains("enthroned") != has_burst
-  expect svg.contains("The bag burst") == has_burst and svg.contains("The bag held") != has_burst
+test "the picture keeps the rules at the most extreme heights" {
+  packed_at: Height = each(-100_000, 0, 100_000)
+  expect_rules(Starter.fern.grammar(), 1, packed_at, [-100_000, -99_999, 100_000, 0])
 }
 
 test "the window is read from the bottom" {
