@@ -1,5 +1,14 @@
 // Reads a finished SVG back, for tests. It relies on each tag having a line of its own.
+import ./drive { Drive }
+import ./glass { Glass }
 import ./shape { Spot, spot }
+import ./window
+
+pub fn svg_of(trip: Drive) -> Text {
+  var bytes = List<u8>()
+  window.draw(trip, 1, "a test", piece => bytes.extend(piece))
+  bytes.into_text() else panic("SVG is text")
+}
 
 pub fn between(text: Str, before: Str, after: Str) -> Text {
   (text.cut_text(before).1 else panic("no {before}")).cut_text(after).0
@@ -39,4 +48,18 @@ pub fn corners(line: Str) -> List<Spot> {
 // Returns the two ends of each branch in a panel, from the oldest branch to the newest.
 pub fn branches(panel: Str) -> List<List<Spot>> {
   group(panel, "branches").lines()[1..].reversed().map(line => corners(line))
+}
+
+pub data Pane { corners: List<Spot>, glass: Glass }
+
+// Returns the pane on this line, or none if it's something else.
+fn pane(line: Str) -> Pane? {
+  fill = (try line.cut_text("url(#").1).cut(')').0
+  glass = Glass.from_name(fill[..fill.size - 1]) else panic("no glass is called {fill}")
+  Pane { corners: corners(line), glass }
+}
+
+// Returns the seal's own panes, which are the only ones with a hairline around them.
+pub fn seal_panes(panel: Str) -> List<Pane> {
+  group(panel, "seal").lines().filter(line => line.contains("stroke-width='.7'")).filter_map(pane)
 }

@@ -1,19 +1,13 @@
 // These tests read the rules back from the finished SVG, which the claims don't reach.
 import ./frost
 import ./grammar { Grammar, Starter }
-import ./picture { between, corners, group, groups }
+import ./picture { between, corners, group, groups, svg_of }
 import ./road { Height }
 import ./samples { Factory, OwnGrammar, Rises }
 import ./shape { Spot }
 
 fn drive_with(starter: Starter, seed: Int, heights: [Height]) -> Drive {
   drive.along(0, heights, frost.grow(starter.grammar(), seed))
-}
-
-fn svg_of(trip: Drive) -> Text {
-  var bytes = List<u8>()
-  draw(trip, 1, "a test", piece => bytes.extend(piece))
-  bytes.into_text() else panic("SVG is text")
 }
 
 const outer_edge = 40.0
