@@ -63,3 +63,30 @@ fn pane(line: Str) -> Pane? {
 pub fn seal_panes(panel: Str) -> List<Pane> {
   group(panel, "seal").lines().filter(line => line.contains("stroke-width='.7'")).filter_map(pane)
 }
+
+// Returns the area of the bag in a panel's niche, or none if it's torn.
+pub fn girth(panel: Str) -> F64? {
+  figure = try groups(group(panel, "shrine"), "whole-bag").first()
+  [outline] = figure.lines().filter(line => line.contains("stroke-width='3'")) else {
+    panic("a bag has one outline")
+  }
+
+  shape.area(corners(outline))
+}
+
+fn mountain_panes(panel: Str) -> List<Pane> {
+  group(group(panel, "mountain"), "scene").lines().filter_map(pane)
+}
+
+// Returns how far the car's wheels are from the top of their niche. Only the car is flame.
+pub fn car_y(panel: Str) -> F64 {
+  [body] = mountain_panes(panel).filter(each => each.glass == :flame) else panic("there's one car")
+  shape.far_corner(body.corners).y + 3.0
+}
+
+// Returns the sky's panes, and how many stars there are. They're all that's drawn before the sun.
+pub fn sky(panel: Str) -> (List<Pane>, Int) {
+  scene = mountain_panes(panel)
+  heavens = scene[..scene.find_where(each => each.glass == :amber) else panic("no sun")]
+  (heavens.filter(each => each.glass != :pearl), heavens.count(each => each.glass == :pearl))
+}

@@ -74,9 +74,12 @@ fn Pane.area_range(self) -> (F64, F64) {
   (shape.area(@corners) - slack, shape.area(@corners) + slack)
 }
 
-// Checks that the panes fill the seal, and that a smaller one is never cooler.
-fn expect_glazed(glazing: [Pane]) {
-  expect (glazing.sum(pane => shape.area(pane.corners)) - 480.0 * 240.0).abs() < 25.0
+// Checks that the panes fill the seal, and that a smaller one is never cooler. Their areas are
+// added up as they were cut, since the rounding of hundreds of them could hide a missing one.
+fn expect_glazed(glazing: [Pane], as_cut: [Polygon]) {
+  expect glazing.map(pane => pane.corners)
+    == as_cut.map(pane => pane.map(corner => spot(corner.x.round_to(1), corner.y.round_to(1))))
+  expect (as_cut.sum(pane => shape.area(pane)) - 480.0 * 240.0).abs() < 1e-3
   var smallest = List.filled(cool_to_hot.size, F64.infinity())
   for pane in glazing {
     smallest[pane.heat()] = min(smallest[pane.heat()], pane.area_range().1)
@@ -127,9 +130,12 @@ fn panels_of(grammar: Grammar, seed: Int, packed_at: Height, heights: [Height]) 
 
 fn expect_leadwork(grammar: Grammar, seed: Int, packed_at: Height, heights: [Height]) {
   var below = picture.seal_panes(panels_of(grammar, seed, 0, [0])[0]), branch_count = 0
-  for panel in panels_of(grammar, seed, packed_at, heights) {
+  trip = drive.along(packed_at, heights, frost.grow(grammar, seed))
+  var light = SealLight()
+  for bend, panel in picture.groups(picture.svg_of(trip), "panel") {
+    _ = light.draw(trip.stops[bend], trip.branches_at(bend))
     (above, branches) = (picture.seal_panes(panel), picture.branches(panel))
-    expect_glazed(above)
+    expect_glazed(above, light.glass)
     expect_divided(below, above, branches[branch_count..])
     below = above
     branch_count = branches.size
@@ -158,6 +164,10 @@ test "any grammar's branches divide the window's glass" (
 
 test "a cut may take off a shaving that's too thin to show" {
   expect_leadwork(Starter.frost.grammar(), 2, 1_600, [3_000, 6_100])
+}
+
+test "no glass is lost where the rounding of many panes adds up" {
+  expect_leadwork(Starter.coral.grammar(), Int.max_value(), 0, [2_200])
 }
 
 test "the window goes from calm blues to ever smaller, hotter panes" {

@@ -114,3 +114,60 @@ test "the window is read from the bottom" {
   tops = panels.map(panel => between(panel, "translate(80 ", ")").to_int() else panic("no top"))
   expect tops[0] == tops[1] + 388
 }
+
+fn panels_of(packed_at: Height, heights: [Height]) -> List<Text> {
+  groups(svg_of(drive.along(packed_at, heights, frost.grow(Starter.fern.grammar(), 1))), "panel")
+}
+
+// Returns the sky's darkness, as how much red its glass lacks.
+fn darkness(panel: Str) -> Int {
+  picture.sky(panel).0.sum(pane => 255 - Int(pane.glass.rgb >> 16))
+}
+
+test "higher up, the bag is plumper, the car is farther up and the air is thinner" (
+  factory: Factory,
+  rises: Rises,
+) {
+  set_time_limit(120s)
+  heights = factory.road(rises)
+  panels = panels_of(factory.height, heights)
+  girths = panels.map(picture.girth)
+  cars = panels.map(picture.car_y)
+  skies = panels.map(panel => (darkness(panel), picture.sky(panel).1))
+  labels = panels.map(panel => between(group(panel, "sill"), " m  ·  ", " hPa"))
+  hectopascals = labels.map(label => label.to_int() else panic("no pressure"))
+  for low, from in heights {
+    for high, to in heights {
+      if to < from { continue }
+      expect cars[high] <= cars[low] and hectopascals[high] <= hectopascals[low]
+      expect skies[high].0 >= skies[low].0 and skies[high].1 >= skies[low].1
+
+      // A step of a few meters changes the outline by less than the SVG's rounding does.
+      if girths[low] is some(slack) and girths[high] is some(plump) {
+        if to == from { expect plump == slack }
+        if to >= from + 300 { expect plump > slack }
+      }
+    }
+  }
+}
+
+test "each bend of a steady climb shows" {
+  panels = panels_of(0, [0, 400, 800, 1_200, 1_600, 2_000])
+  for at in 1..panels.size {
+    expect picture.car_y(panels[at]) < picture.car_y(panels[at - 1])
+    expect darkness(panels[at]) > darkness(panels[at - 1])
+  }
+
+  expect picture.car_y(panels[0]) == 312.0 and picture.car_y(panels[5]) == 156.0
+  expect panels.map(panel => picture.sky(panel).1) == [0, 0, 0, 1, 2, 3]
+}
+
+test "the bag shows how far it has climbed, and the sky how high it is" {
+  from_the_sea = panels_of(0, [0, 1_000, 2_000])
+  from_a_town = panels_of(1_000, [1_000, 2_000])
+  for at, panel in from_a_town {
+    expect picture.girth(panel) is not none
+    expect picture.girth(panel) == picture.girth(from_the_sea[at])
+    expect picture.sky(panel) == picture.sky(from_the_sea[at + 1])
+  }
+}
