@@ -21,7 +21,7 @@
 ## Other rules
 - A new height is one above every earlier bend, and above where the bag was packed.
 - A split opens when the pressure is enough for it. A small climb that opens none may open the next
-  one up to about 350 m early, unless that one would burst the bag. So a very small climb may show
+  one up to 350 m early, unless that one would burst the bag. So a very small climb may show
   no growth, and a climb may add side branches without shortening the ruby.
 - If two branches tie for the narrowest stretch, the older one has the ruby. With no branches, the
   ruby spans the middle of the seal.

@@ -64,19 +64,21 @@ fn push(packed_at: Height, height: Height) -> F64 {
   road.pressure(packed_at) - road.pressure(height)
 }
 
-// So that a small climb shows, it may open one split this many pascals early, which is about 350 m.
-// The last split never opens early, so the ending depends only on how high the road goes.
-const head_start = 4_000.0
+// So that a small climb shows, it may open one split this many meters early. The last split never
+// opens early, so the ending depends only on how high the road goes.
+const head_start = 350
 
 // Returns how many splits are open once the road has reached a new height.
-fn pry(splits: [Split], open: Size, pascals: F64) -> Size {
+fn pry(splits: [Split], open: Size, packed_at: Height, height: Height) -> Size {
   require open < splits.size
   claim open <= result <= splits.size
-  claim if splits[open].pascals <= pascals { result > open }
+  claim if splits[open].pascals <= push(packed_at, height) { result > open }
 
+  pascals = push(packed_at, height)
+  pascals_soon = push(packed_at, min(height + head_start, road.edge_of_space))
   var count = open
   while count < splits.size and splits[count].pascals <= pascals { count += 1 }
-  is_nearly_due = open < splits.size - 1 and splits[open].pascals <= pascals + head_start
+  is_nearly_due = open < splits.size - 1 and splits[open].pascals <= pascals_soon
   if count == open and is_nearly_due { open + 1 } else { count }
 }
 
@@ -139,7 +141,7 @@ pub fn along(packed_at: Height, heights: [Height], splits: [Split]) -> Drive {
     if height > highest {
       highest = height
       if narrowest.y < seal.depth {
-        open = pry(splits, open, push(packed_at, height))
+        open = pry(splits, open, packed_at, height)
         narrowest = seal.narrowest(branches[..open])
       }
     }

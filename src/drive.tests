@@ -80,3 +80,15 @@ test "on an ordinary road, every new height pries a little farther" {
     }
   }
 }
+
+test "a split opens at most 350 m early, however thin the air is" {
+  packed_at: Height = each(-3_500, 0, 1_600, 5_400, 20_000)
+  for seed in 0..20 {
+    splits = frost.grow(Starter.frost.grammar(), seed)
+    for height in packed_at + 1..packed_at + 1_000 by 50 {
+      count = along(packed_at, [Height(height)], splits).branches.size
+      due = push(packed_at, Height(height + 350))
+      expect splits[..count].all(split => split.pascals <= due)
+    }
+  }
+}

@@ -1,8 +1,12 @@
 // A mountain road, as the heights of its bends, and the air at each height.
 import random
 
-// Meters above sea level. Space begins at 100 km, and the model of the air stops there.
-pub type Height = Int where -100_000 <= it <= 100_000, "has to be within 100,000 m of sea level"
+// The model of the air stops here.
+pub const edge_of_space = 100_000
+
+// Meters above sea level.
+pub type Height = Int
+  where -100_000 <= it <= edge_of_space, "has to be within 100,000 m of sea level"
 
 pub type BendCount = Int where 1 <= it <= 10_000, "has to be from 1 to 10,000"
 
