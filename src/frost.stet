@@ -14,15 +14,38 @@ const clearance = 5
 // The last of the seal is too thin to hold, so a branch that gets this close tears through it.
 pub const thinnest_seal = 10
 
+pub type Pascals = F64 where it >= 0.0
+
 // A branch opens when the air inside pushes `pascals` harder than the air outside.
-pub data Split { branch: Branch, pascals: F64 }
+pub data Split { branch: Branch, pascals: Pascals }
+
+// Says that each split takes at least as much air as those before it, and that the last is the only
+// one to touch the outer edge.
+pub spec fn ends_in_a_breach(splits: [Split]) -> Bool {
+  splits.size > 0
+    and (every at, split in splits {
+      split.branch.from.y < seal.depth
+        and (split.branch.to.y == seal.depth) == (at == splits.size - 1)
+    })
+    and every later in 0..splits.size {
+      every earlier in 0..later { splits[earlier].pascals <= splits[later].pascals }
+    }
+}
 
 // The end of a split, which is about to run on. Its heading is in degrees clockwise from outward.
-type Tip { at: Point, heading: F64, size: F64, pascals: F64, rule: Rule }
+type Tip { at: Point, heading: F64, size: F64, pascals: Pascals, rule: Rule }
 
 type Frost { grammar: read Grammar, rng: random.Rng, tips: Heap<Tip>, splits: List<Split> }
 
 fn is_weaker(a: Tip, b: Tip) -> Bool { a.pascals < b.pascals }
+
+// Says that the tips are in order, that they're inside the seal, and that none is overdue.
+spec fn are_waiting(tips: [Tip], pascals: Pascals) -> Bool {
+  is_heap(tips, is_weaker)
+    and every tip in tips { tip.at.y < seal.depth and tip.pascals >= pascals }
+}
+
+spec fn latest(splits: [Split]) -> Pascals { splits.last()?.pascals else 0.0 }
 
 // Returns the branch that a tip would run along, or none if it has dwindled away, or would leave by
 // a side or by the inner edge.
@@ -51,15 +74,21 @@ fn blocks(older: Branch, branch: Branch) -> Bool {
 
 // Adds a tip that follows one of the rules for `name`. The crimp is uneven, so some stretches take
 // more air than others, and the lead passes from branch to branch.
-fn Frost.add_tip(edit self, name: Str, at: Point, heading: F64, size: F64, pascals: F64) {
+fn Frost.add_tip(edit self, name: Str, at: Point, heading: F64, size: F64, pascals: Pascals) {
+  claim if are_waiting(old @tips.items(), latest(@splits))
+      and at.y < seal.depth
+      and pascals >= latest(@splits) {
+    are_waiting(@tips.items(), latest(@splits))
+  }
+
   rules = @grammar.rules_for(name)
   rule = rules[@rng.below(rules.size)]
   toughness = 0.35 + 1.3 * @rng.float()
-  effort = F64(rule.length) * toughness * pascals_per_unit
+  effort: Pascals = F64(rule.length) * toughness * pascals_per_unit
   @tips.push(Tip { at, heading, size, pascals: pascals + effort, rule }, is_weaker)
 }
 
-fn Frost.add_shoot(edit self, shoot: Shoot, at: Point, heading: F64, size: F64, pascals: F64) {
+fn Frost.add_shoot(edit self, shoot: Shoot, at: Point, heading: F64, size: F64, pascals: Pascals) {
   stray = F64(@grammar.wobble) * (2.0 * @rng.float() - 1.0)
   @add_tip(
     shoot.name,
@@ -71,8 +100,13 @@ fn Frost.add_shoot(edit self, shoot: Shoot, at: Point, heading: F64, size: F64, 
 }
 
 fn Frost.add_roots(edit self) {
+  proved require @splits.is_empty() and @tips.is_empty()
+  claim are_waiting(@tips.items(), latest(@splits))
+
   roots = @grammar.roots
   for index, root in roots {
+    invariant are_waiting(@tips.items(), latest(@splits))
+
     x = seal.width * (2 * index + 1) / (2 * roots.size)
     @add_shoot(root, Point { x, y: 0 }, 0.0, 1.0, 0.0)
   }
@@ -87,11 +121,20 @@ fn Frost.start_again(edit self) {
 
 // Returns the splits in order, up to the first that touches the outer edge.
 pub fn grow(grammar: Grammar, seed: Int) -> List<Split> {
-  claim result.size > 0 and result[result.size - 1].branch.to.y == seal.depth
+  claim ends_in_a_breach(result)
 
   var frost = Frost { grammar, rng: random.stream(seed, 1), tips: Heap(), splits: [] }
   frost.add_roots()
   loop {
+    invariant are_waiting(frost.tips.items(), latest(frost.splits))
+    invariant every split in frost.splits {
+      split.branch.from.y < seal.depth and split.branch.to.y < seal.depth
+    }
+
+    invariant every later in 0..frost.splits.size {
+      every earlier in 0..later { frost.splits[earlier].pascals <= frost.splits[later].pascals }
+    }
+
     tip = frost.tips.pop(is_weaker) else {
       frost.start_again()
       continue
@@ -102,6 +145,8 @@ pub fn grow(grammar: Grammar, seed: Int) -> List<Split> {
     frost.splits.push(Split { branch, pascals: tip.pascals })
     if branch.to.y == seal.depth { return frost.splits }
     for shoot in tip.rule.shoots {
+      invariant are_waiting(frost.tips.items(), latest(frost.splits))
+
       frost.add_shoot(shoot, branch.to, tip.heading, tip.size, tip.pascals)
     }
   }
