@@ -43,8 +43,29 @@ spec fn count_below(stops: [Stop], bend: Int) -> Int {
   if bend == 0 { 0 } else { stops[bend - 1].branch_count }
 }
 
-// Branches grow only at a new height with the bag still whole. There they do grow, if the air is
-// pushing hard enough for the next split.
+spec fn is_due(split: Split, packed_at: Height, height: Height) -> Bool {
+  split.pascals <= push(packed_at, height)
+}
+
+// Says that a climb to this height takes the open splits from `before` to `after`. It leaves none
+// shut that's due, and opens none that isn't, with one exception. If none is due, it opens the next
+// alone, provided that it's due within 350 m and isn't the last.
+spec fn is_pried(
+  splits: [Split],
+  before: Int,
+  after: Int,
+  packed_at: Height,
+  height: Height,
+) -> Bool {
+  if not 0 <= before <= after <= splits.size { return false }
+  opens_early = before < splits.size - 1
+    and not is_due(splits[before], packed_at, height)
+    and is_due(splits[before], packed_at, min(height + 350, 100_000))
+  if opens_early { return after == before + 1 }
+  every at in before..splits.size { is_due(splits[at], packed_at, height) == (at < after) }
+}
+
+// Branches grow only at a new height with the bag still whole, and there by just the right amount.
 spec fn grows_as_it_should(
   packed_at: Height,
   heights: [Height],
@@ -52,11 +73,13 @@ spec fn grows_as_it_should(
   stops: [Stop],
   bend: Int,
 ) -> Bool {
-  count = count_below(stops, bend)
+  (before, after) = (count_below(stops, bend), stops[bend].branch_count)
   was_whole = bend == 0 or not stops[bend - 1].has_burst()
-  may_grow = was_whole and is_new_height(packed_at, heights, bend)
-  is_due = count < splits.size and splits[count].pascals <= push(packed_at, heights[bend])
-  if stops[bend].branch_count > count { may_grow } else { not (may_grow and is_due) }
+  if was_whole and is_new_height(packed_at, heights, bend) {
+    is_pried(splits, before, after, packed_at, heights[bend])
+  } else {
+    after == before
+  }
 }
 
 // Returns how much harder the air inside pushes than the air outside, in pascals.
@@ -71,8 +94,8 @@ const head_start = 350
 // Returns how many splits are open once the road has reached a new height.
 fn pry(splits: [Split], open: Size, packed_at: Height, height: Height) -> Size {
   require open < splits.size
-  claim open <= result <= splits.size
-  claim if splits[open].pascals <= push(packed_at, height) { result > open }
+  proved require frost.ends_in_a_breach(splits)
+  claim is_pried(splits, open, result, packed_at, height)
 
   pascals = push(packed_at, height)
   pascals_soon = push(packed_at, min(height + head_start, road.edge_of_space))
@@ -84,12 +107,16 @@ fn pry(splits: [Split], open: Size, packed_at: Height, height: Height) -> Size {
 
 // Carries a bag that was packed at one height along a road. `splits` come from `frost.grow`.
 pub fn along(packed_at: Height, heights: [Height], splits: [Split]) -> Drive {
-  require splits.size > 0 and splits[splits.size - 1].branch.to.y == seal.depth
+  proved require frost.ends_in_a_breach(splits)
 
   // There's a panel for each bend, and the last has all of the drive's branches.
   claim result.stops.size == heights.size
   claim every bend, stop in result.stops { stop.height == heights[bend] }
   claim result.branches.size == count_below(result.stops, heights.size)
+
+  // The drive is of this bag and this seal.
+  claim result.packed_at == packed_at and result.branches.size <= splits.size
+  claim every at, branch in result.branches { branch == splits[at].branch }
 
   // Each panel keeps every branch from the one below.
   claim every bend, stop in result.stops {
