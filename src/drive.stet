@@ -82,6 +82,11 @@ spec fn grows_as_it_should(
   }
 }
 
+spec fn is_too_high(packed_at: Height, heights: [Height], splits: [Split], bend: Int) -> Bool {
+  is_new_height(packed_at, heights, bend)
+    and is_due(splits[splits.size - 1], packed_at, heights[bend])
+}
+
 // Returns how much harder the air inside pushes than the air outside, in pascals.
 fn push(packed_at: Height, height: Height) -> F64 {
   road.pressure(packed_at) - road.pressure(height)
@@ -140,6 +145,10 @@ pub fn along(packed_at: Height, heights: [Height], splits: [Split]) -> Drive {
   // The rose window and the verdict agree with the top panel.
   claim (result.burst_bend() is not none) == touches_outer_edge(result.branches)
 
+  // The bag bursts exactly if a new height is enough for the last split, whatever opened early.
+  claim (result.burst_bend() is not none)
+    == any bend in 0..heights.size { is_too_high(packed_at, heights, splits, bend) }
+
   // A burst bag never mends, and a bag that's never carried above where it was packed is unharmed.
   claim every bend in 1..heights.size {
     if result.stops[bend - 1].has_burst() { result.stops[bend].has_burst() }
@@ -163,6 +172,9 @@ pub fn along(packed_at: Height, heights: [Height], splits: [Split]) -> Drive {
       grows_as_it_should(packed_at, heights, splits, stops, earlier)
     }
 
+    invariant (narrowest.y == seal.depth)
+      == any earlier in 0..bend { is_too_high(packed_at, heights, splits, earlier) }
+
     // Comparing with the highest so far is the same as comparing with every earlier bend.
     prove (height > highest) == is_new_height(packed_at, heights, bend)
     if height > highest {
@@ -177,4 +189,37 @@ pub fn along(packed_at: Height, heights: [Height], splits: [Split]) -> Drive {
   }
 
   Drive { packed_at, branches: branches[..open], stops }
+}
+
+// Returns the first bend that's as high as any.
+spec fn summit_of(heights: [Height]) -> Int {
+  require heights.size > 0
+  claim 0 <= result < heights.size
+  claim every height in heights { height <= heights[result] }
+  claim every earlier in 0..result { heights[earlier] < heights[result] }
+
+  last = heights.size - 1
+  if last == 0 { return 0 }
+  so_far = summit_of(heights[..last])
+  if heights[last] > heights[so_far] { last } else { so_far }
+}
+
+// Whether the bag holds depends on how high the road goes, and not on its bends. Every road ends as
+// it would if it went straight to its summit.
+pub proof fn only_the_summit_matters(
+  packed_at: Height,
+  heights: [Height],
+  summit: Height,
+  splits: [Split],
+) {
+  require frost.ends_in_a_breach(splits) and road.air_thins()
+  require heights.has(summit) and every height in heights { height <= summit }
+
+  claim (along(packed_at, heights, splits).burst_bend() is none)
+    == (along(packed_at, [summit], splits).burst_bend() is none)
+
+  top = summit_of(heights)
+  prove heights[top] == summit
+  prove every height in heights { push(packed_at, height) <= push(packed_at, summit) }
+  prove is_too_high(packed_at, heights, splits, top) == is_too_high(packed_at, [summit], splits, 0)
 }

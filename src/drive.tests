@@ -1,4 +1,5 @@
 import ./grammar { Starter }
+import ./samples { Factory, OwnGrammar }
 
 fn drive_with(starter: Starter, seed: Int, heights: [Height]) -> Drive {
   along(0, heights, frost.grow(starter.grammar(), seed))
@@ -90,5 +91,33 @@ test "a split opens at most 350 m early, however thin the air is" {
       due = push(packed_at, Height(height + 350))
       expect splits[..count].all(split => split.pascals <= due)
     }
+  }
+}
+
+// The claims share `push` with the code, so these were worked out separately.
+test "the push is the drop in pressure since the bag was packed" {
+  expect push(0, 3_000).round() == 31_046.0 and push(1_600, 3_700).round() == 18_835.0
+  expect push(1_600, 1_600) == 0.0 and push(1_600, 0) < 0.0
+}
+
+test "for any grammar and factory, a meter decides the ending, however the road gets there" (
+  own: OwnGrammar,
+  seed: Int,
+  factory: Factory,
+) {
+  set_time_limit(120s)
+  splits = frost.grow(own.grammar(), seed)
+
+  // Find the greatest height that the bag can be carried straight to.
+  heights =
+    List.filled_by(road.edge_of_space - factory.height + 1, up => Height(factory.height + up))
+  safe_count =
+    heights.partition_point(height => along(factory.height, [height], splits).burst_bend() is none)
+
+  // Creeping up to it opens as many splits early as any road can.
+  creep = heights[..safe_count].last_items(400)
+  expect along(factory.height, creep, splits).burst_bend() is none
+  if heights.get(safe_count) is some(too_high) {
+    expect along(factory.height, creep + [too_high], splits).burst_bend() == creep.size
   }
 }

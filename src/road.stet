@@ -18,6 +18,16 @@ const scale_height = 8_200.0
 // Returns the air pressure in pascals.
 pub fn pressure(height: Height) -> F64 { sea_level_pascals * (-F64(height) / scale_height).exp() }
 
+// The prover can't follow `exp`, so a proof that needs this has to assume it. A test tries every
+// height.
+pub spec fn air_thins() -> Bool {
+  every low: Height {
+    every high: Height {
+      if low <= high { 0.0 < pressure(high) <= pressure(low) < 1e11 }
+    }
+  }
+}
+
 // Returns the pressure as a barometer would show it.
 pub fn pressure_label(height: Height) -> Text { "{(pressure(height) / 100.0).to_fixed(0)} hPa" }
 

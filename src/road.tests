@@ -4,7 +4,7 @@ expect pressure_label(0) == "1013 hPa"
 expect pressure_label(3_000) == "703 hPa"
 
 test "every meter higher, the air is thinner" {
-  for height in -100_000..100_000 { expect 0.0 < pressure(height + 1) < pressure(height) }
+  for height in -100_000..100_000 { expect 0.0 < pressure(height + 1) < pressure(height) < 1e11 }
 }
 
 test "an invented road has its bends, and ends at its highest" (seed: Int, bend_count: BendCount) {
