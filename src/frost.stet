@@ -32,6 +32,17 @@ pub spec fn ends_in_a_breach(splits: [Split]) -> Bool {
     }
 }
 
+// Says that a split springs from the inner edge or from the end of an older one, and that it meets
+// no older one but its parent and those that spring from the same point.
+spec fn fits_in(splits: [Split], at: Int) -> Bool {
+  branch = splits[at].branch
+  (branch.from.y == 0 or any parent in 0..at { splits[parent].branch.to == branch.from })
+    and every earlier in 0..at {
+      older = splits[earlier].branch
+      older.from == branch.from or older.to == branch.from or not older.meets(branch)
+    }
+}
+
 // The end of a split, which is about to run on. Its heading is in degrees clockwise from outward.
 type Tip { at: Point, heading: F64, size: F64, pascals: Pascals, rule: Rule }
 
@@ -39,13 +50,16 @@ type Frost { grammar: read Grammar, rng: random.Rng, tips: Heap<Tip>, splits: Li
 
 fn is_weaker(a: Tip, b: Tip) -> Bool { a.pascals < b.pascals }
 
-// Says that the tips are in order, that they're inside the seal, and that none is overdue.
-spec fn are_waiting(tips: [Tip], pascals: Pascals) -> Bool {
-  is_heap(tips, is_weaker)
-    and every tip in tips { tip.at.y < seal.depth and tip.pascals >= pascals }
+// Says that the tips are in order, and that each could run on from these splits.
+spec fn are_waiting(tips: [Tip], splits: [Split]) -> Bool {
+  is_heap(tips, is_weaker) and every tip in tips { can_follow(splits, tip.at, tip.pascals) }
 }
 
-spec fn latest(splits: [Split]) -> Pascals { splits.last()?.pascals else 0.0 }
+spec fn can_follow(splits: [Split], at: Point, pascals: Pascals) -> Bool {
+  at.y < seal.depth
+    and pascals >= (splits.last()?.pascals else 0.0)
+    and (at.y == 0 or any parent in 0..splits.size { splits[parent].branch.to == at })
+}
 
 // Returns the branch that a tip would run along, or none if it has dwindled away, or would leave by
 // a side or by the inner edge.
@@ -75,10 +89,8 @@ fn blocks(older: Branch, branch: Branch) -> Bool {
 // Adds a tip that follows one of the rules for `name`. The crimp is uneven, so some stretches take
 // more air than others, and the lead passes from branch to branch.
 fn Frost.add_tip(edit self, name: Str, at: Point, heading: F64, size: F64, pascals: Pascals) {
-  claim if are_waiting(old @tips.items(), latest(@splits))
-      and at.y < seal.depth
-      and pascals >= latest(@splits) {
-    are_waiting(@tips.items(), latest(@splits))
+  claim if are_waiting(old @tips.items(), @splits) and can_follow(@splits, at, pascals) {
+    are_waiting(@tips.items(), @splits)
   }
 
   rules = @grammar.rules_for(name)
@@ -101,11 +113,11 @@ fn Frost.add_shoot(edit self, shoot: Shoot, at: Point, heading: F64, size: F64, 
 
 fn Frost.add_roots(edit self) {
   proved require @splits.is_empty() and @tips.is_empty()
-  claim are_waiting(@tips.items(), latest(@splits))
+  claim are_waiting(@tips.items(), @splits)
 
   roots = @grammar.roots
   for index, root in roots {
-    invariant are_waiting(@tips.items(), latest(@splits))
+    invariant are_waiting(@tips.items(), @splits)
 
     x = seal.width * (2 * index + 1) / (2 * roots.size)
     @add_shoot(root, Point { x, y: 0 }, 0.0, 1.0, 0.0)
@@ -122,15 +134,22 @@ fn Frost.start_again(edit self) {
 // Returns the splits in order, up to the first that touches the outer edge.
 pub fn grow(grammar: Grammar, seed: Int) -> List<Split> {
   claim ends_in_a_breach(result)
+  claim every at in 0..result.size { fits_in(result, at) }
+
+  // While the bag holds, there's room for a ruby that's long enough to see.
+  claim every split in result {
+    split.branch.to.y == seal.depth or split.branch.to.y <= seal.depth - 10
+  }
 
   var frost = Frost { grammar, rng: random.stream(seed, 1), tips: Heap(), splits: [] }
   frost.add_roots()
   loop {
-    invariant are_waiting(frost.tips.items(), latest(frost.splits))
+    invariant are_waiting(frost.tips.items(), frost.splits)
     invariant every split in frost.splits {
       split.branch.from.y < seal.depth and split.branch.to.y < seal.depth
     }
 
+    invariant every at in 0..frost.splits.size { fits_in(frost.splits, at) }
     invariant every later in 0..frost.splits.size {
       every earlier in 0..later { frost.splits[earlier].pascals <= frost.splits[later].pascals }
     }
@@ -145,7 +164,7 @@ pub fn grow(grammar: Grammar, seed: Int) -> List<Split> {
     frost.splits.push(Split { branch, pascals: tip.pascals })
     if branch.to.y == seal.depth { return frost.splits }
     for shoot in tip.rule.shoots {
-      invariant are_waiting(frost.tips.items(), latest(frost.splits))
+      invariant are_waiting(frost.tips.items(), frost.splits)
 
       frost.add_shoot(shoot, branch.to, tip.heading, tip.size, tip.pascals)
     }

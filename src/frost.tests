@@ -1,7 +1,8 @@
 import ./grammar { Length, Percent, Starter, Turn, Wobble }
+import ./samples { OwnGrammar }
 
-// Checks that the splits form trees that are rooted in the inner edge and never cross, that they
-// open in order of pressure, and that only the last reaches the outer edge.
+// Checks that the splits form trees that are rooted in the inner edge and never cross or crowd,
+// that they open in order of pressure, and that only the last reaches the outer edge.
 fn expect_frost(splits: [Split]) {
   for at, split in splits {
     branch = split.branch
@@ -11,6 +12,7 @@ fn expect_frost(splits: [Split]) {
       older.from == branch.from or older.to == branch.from or not older.meets(branch)
     })
 
+    expect branch.to.y >= 5 and earlier.all(older => older.distance_to(branch.to) >= 5.0)
     expect at == 0 or splits[at - 1].pascals <= split.pascals
     if at == splits.size - 1 {
       expect branch.to.y == seal.depth
@@ -42,6 +44,53 @@ test "any grammar reaches the outer edge" (
   shoots = forks.map(fork => "a {fork.turn} {fork.size}%").join(", ")
   source = "start -> a {root.turn} {root.size}%\nwobble {wobble}\na {length} -> {shoots}"
   expect_frost(grow(grammar.parse(source), seed))
+}
+
+test "a grammar with several roots, names and rules grows like frost" (own: OwnGrammar, seed: Int) {
+  set_time_limit(120s)
+  expect_frost(grow(own.grammar(), seed))
+}
+
+// Returns where the side branches end, on a stem that ends at 240, 100. It leaves out what grows
+// farther out when the grammar starts again.
+fn side_tips(shoots: Str, rules: Str) -> List<(Int, Int)> {
+  tips_of("start -> stem 0\nstem 100 -> {shoots}\n{rules}")[1..]
+    .filter(tip => tip.1 <= 100)
+    .sorted()
+}
+
+test "a branch isn't grown if it would leave the seal, dwindle away or end too near another" {
+  expect side_tips("a 90", "a 240 ->") == [(480, 100)]
+  expect side_tips("a 90", "a 200 -> b 0\nb 41 ->") == [(440, 100)]
+  expect side_tips("a -90", "a 200 -> b 0\nb 41 ->") == [(40, 100)]
+  expect side_tips("a 90", "a 50 -> b 90\nb 95 ->") == [(290, 5), (290, 100)]
+  expect side_tips("a 90", "a 50 -> b 90\nb 101 ->") == [(290, 100)]
+  expect side_tips("a 90 60%, a -90 50%", "a 10 ->") == [(246, 100)]
+  expect side_tips("a 90", "a 50 -> b 90\nb 50 -> c 90\nc 45 ->")
+    == [(245, 50), (290, 50), (290, 100)]
+  expect side_tips("a 90", "a 50 -> b 90\nb 50 -> c 90\nc 46 ->") == [(290, 50), (290, 100)]
+  expect side_tips("a 90", "a 50 -> b 90\nb 50 -> c 90\nc 90 ->") == [(290, 50), (290, 100)]
+}
+
+test "a branch strays by up to the wobble, to either side" {
+  strays = List.filled_by(50, seed => {
+    grow(grammar.parse("start -> a 0\nwobble 30\na 100 ->"), seed)[0].branch.to.x - 240
+  })
+
+  expect strays.all(x => x.abs() <= 50) and strays.any(x => x < -40) and strays.any(x => x > 40)
+}
+
+test "the seed picks among rules with the same name" {
+  lengths = List.filled_by(20, seed => {
+    Int(grow(grammar.parse("start -> a 0\na 50 ->\na 70 ->"), seed)[0].branch.to.y)
+  })
+
+  expect Set.of(lengths) == Set.of([50, 70])
+}
+
+test "roots are spread along the inner edge, from left to right" {
+  expect tips_of("start -> a 0, b 0, c 0\na 10 ->\nb 20 ->\nc 30 ->")[..3].sorted()
+    == [(80, 10), (240, 20), (400, 30)]
 }
 
 test "a branch follows its rule's length, turn and size" {

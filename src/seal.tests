@@ -23,3 +23,36 @@ test "distance is measured to the nearest part of a branch" {
   expect upright.distance_to(Point { x: 17, y: 5 }) == 7.0
   expect upright.distance_to(Point { x: 13, y: 24 }) == 5.0
 }
+
+// Says whether a point is on a branch, by whether the two ends lie in opposite directions from it.
+fn lies_on(point: Point, on: Branch) -> Bool {
+  (a_x, a_y) = (on.from.x - point.x, on.from.y - point.y)
+  (b_x, b_y) = (on.to.x - point.x, on.to.y - point.y)
+  a_x * b_y == a_y * b_x and a_x * b_x + a_y * b_y <= 0
+}
+
+// Solves for how far along each branch their lines cross.
+fn share_a_point(a: Branch, b: Branch) -> Bool {
+  (a_x, a_y) = (a.to.x - a.from.x, a.to.y - a.from.y)
+  (b_x, b_y) = (b.to.x - b.from.x, b.to.y - b.from.y)
+  (x, y) = (b.from.x - a.from.x, b.from.y - a.from.y)
+  determinant = F64(a_x * b_y - a_y * b_x)
+  if determinant == 0.0 {
+    return lies_on(a.from, b) or lies_on(a.to, b) or lies_on(b.from, a) or lies_on(b.to, a)
+  }
+
+  0.0 <= F64(x * b_y - y * b_x) / determinant <= 1.0
+    and 0.0 <= F64(x * a_y - y * a_x) / determinant <= 1.0
+}
+
+// The proof that branches never cross takes `meets` on trust.
+test "any two branches on a small grid meet exactly if they share a point" {
+  branches = List.filled_by(625, at => branch(at % 5, at / 5 % 5, at / 25 % 5, at / 125))
+  for a in branches {
+    for b in branches { expect a.meets(b) == share_a_point(a, b) }
+  }
+}
+
+test "any two branches meet exactly if they share a point" (a: Branch, b: Branch) {
+  expect a.meets(b) == share_a_point(a, b)
+}
