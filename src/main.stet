@@ -57,6 +57,8 @@ fn Options.would_overwrite_grammar(self) -> Bool {
 }
 
 fn run(options: Options) -> u8 {
+  claim before io.save_or_print(_, _) { Options.would_overwrite_grammar returned false }
+
   if options.would_overwrite_grammar() {
     return cli.report(cli.invalid(program, "--out would overwrite the grammar file"))
   }
@@ -78,6 +80,9 @@ fn run(options: Options) -> u8 {
 }
 
 fn main() -> u8 {
+  claim never uses Clock
+  claim never uses Random
+
   options = cli.read<Options>(program) catch e { return cli.report(e) }
   run(options) catch e {
     match e {

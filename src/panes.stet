@@ -21,6 +21,31 @@ pub fn color(pane: [Spot]) -> Glass {
   heat.first_where(step => size >= step.0)?.1 else :flame
 }
 
+// Returns how hot a color looks, from the calmest blue up.
+spec fn warmth(glass: Glass) -> Int {
+  match glass {
+    :cobalt => 1
+    :sapphire => 2
+    :azure => 3
+    :cerulean => 4
+    :turquoise => 5
+    :seafoam => 6
+    :straw => 7
+    :lemon => 8
+    :gold => 9
+    :amber => 10
+    :flame => 11
+    else => 0
+  }
+}
+
+// A smaller pane is never cooler, and none has a color from outside that scale, such as ruby.
+pub proof fn smaller_is_never_cooler(small: [Spot], large: [Spot]) {
+  require area(small) <= area(large)
+
+  claim warmth(color(small)) >= warmth(color(large)) > 0
+}
+
 // Anything smaller than this is rounding error, from a cut along an edge that's already there.
 const dust = 1e-6
 

@@ -34,12 +34,18 @@ pub fn pressure_label(height: Height) -> Text { "{(pressure(height) / 100.0).to_
 // Invents a road that climbs from the foothills to a pass, with a dip now and then. The pass is
 // about as high as a bag can stand, so that the ending is in doubt.
 pub fn invent(seed: Int, bend_count: BendCount) -> List<Height> {
+  claim result.size == bend_count and 2_300 <= result[bend_count - 1] <= 3_200
+  claim every height in result { height <= result[bend_count - 1] }
+
   var rng = random.new(seed), heights = List<Height>()
   foot = rng.between(350, 700)
   pass = rng.between(2_300, 3_200)
   for bend in 0..bend_count - 1 {
+    invariant heights.size == bend and every height in heights { height <= pass }
+
     leeway = min((pass - foot) / (bend_count - 1) / 4, 150)
     on_slope = foot + (pass - foot) * bend / (bend_count - 1)
+    prove (pass - foot) * bend / (bend_count - 1) + (pass - foot) / (bend_count - 1) <= pass - foot
     may_dip = bend >= 2 and heights[bend - 1] > heights[bend - 2]
     if may_dip and rng.chance(0.07) {
       heights.push(heights[bend - 1] - rng.between(1, 1 + 2 * leeway))

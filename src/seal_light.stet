@@ -85,6 +85,11 @@ pub fn SealLight.new() -> SealLight {
 
 // Draws the next bend's light. `branches` begins with those of the bend below.
 pub fn SealLight.draw(edit self, stop: Stop, branches: [Branch]) -> Sheet {
+  // A seal that holds gets a single ruby, at its narrowest stretch, and one that has burst gets
+  // none.
+  claim sliver.calls.size == if stop.has_burst() { 0 } else { 1 }
+  claim before sliver(at) { at == stop.narrowest }
+
   for branch in branches[@branches_cut..] {
     panes.cut(edit @glass, spot_of(branch.from), spot_of(branch.to))
   }

@@ -75,6 +75,10 @@ fn panel(drive: Drive, bend: Size, edit light: SealLight) -> Sheet {
 }
 
 fn head(drive: Drive, seed: Int) -> Sheet {
+  // The rose tells the truth.
+  claim rose.enthroned.calls.size == if drive.burst_bend() is none { 1 } else { 0 }
+  claim rose.golden_tree.calls.size == if drive.burst_bend() is none { 0 } else { 1 }
+
   var sheet = Sheet()
   verdict_top = head_height - verdict_height - mullion
   arch_bottom = verdict_top - mullion
