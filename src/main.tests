@@ -1,5 +1,7 @@
 // These tests run the real main on a simulated machine.
 import server/scenarios { CommandResult, read_file, run_command, write_file }
+import ./picture
+import ./shape { Spot }
 
 fn with_tool(scene: fn()) { scenarios.run(main, autostart: false, scene) }
 
@@ -30,10 +32,55 @@ test "the same window is printed or saved every time" with scenarios {
   })
 }
 
+// Returns the height and the branches that each panel shows.
+fn story(svg: Str) -> List<(Text, List<List<Spot>>)> {
+  picture.groups(svg, "panel").map(panel => {
+    (picture.between(picture.group(panel, "sill"), "  ·  ", " m"), picture.branches(panel))
+  })
+}
+
+fn story_of(
+  source: Str,
+  seed: Int,
+  packed_at: Height,
+  heights: [Height],
+) -> List<(Text, List<List<Spot>>)> {
+  story(picture.svg_of(drive.along(packed_at, heights, frost.grow(grammar.parse(source), seed))))
+}
+
+test "the window is of the road, seed, grammar and packing height that were asked for"
+    with scenarios {
+  with_tool(() => {
+    expect story(run_command("").stdout) == story_of(Starter.frost.source, 1, 0, road.invent(1, 6))
+    expect story(run_command("-g coral -s 9 -b 3").stdout)
+      == story_of(Starter.coral.source, 9, 0, road.invent(9, 3))
+
+    mine = "start -> a 10\nwobble 20\na 30 -> a 30, a -30"
+    write_file("mine.txt", mine)
+    svg = run_command("-f mine.txt -s 4 --packed-at 1600 3000 2000 3500").stdout
+    expect story(svg) == story_of(mine, 4, 1_600, [3_000, 2_000, 3_500])
+    expect picture.group(svg, "dedication")
+      .contains(">Packed at 1,600 m  ·  a grammar of your own  ·  seed 4<")
+  })
+}
+
+test "a grammar is saved where --out says, and a file that can't be written is reported"
+    with scenarios {
+  with_tool(() => {
+    expect run_command("-g coral --print-grammar -o mine.txt") == CommandResult {}
+    expect read_file("mine.txt") == Starter.coral.source
+    expect run_command(each("100", "--print-grammar") + " -o gone/out") == CommandResult {
+      exit_code: 1,
+      stderr: "will-the-bag-hold: \"gone/out\": no such file or folder\n",
+    }
+  })
+}
+
 test "the grammar file is never overwritten" with scenarios {
   with_tool(() => {
     write_file("mine.txt", "precious")
     expect refusal("-f mine.txt -o ./mine.txt").contains("would overwrite")
+    expect refusal("-f mine.txt -o mine.txt --print-grammar").contains("would overwrite")
     expect read_file("mine.txt") == "precious"
   })
 }
@@ -52,6 +99,9 @@ test "a grammar that's wrong or missing is reported" with scenarios {
     write_file("mine.txt", "start -> stem 0")
     expect refusal("-f mine.txt")
       == "will-the-bag-hold: in the grammar, line 1: there's no rule for \"stem\""
+    write_file("mine.txt", "start -> stem 0\nstem 5 ->")
+    expect refusal("-f mine.txt")
+      == "will-the-bag-hold: in the grammar, line 2: a length has to be a whole number from 6 to 240"
     expect refusal("-f mine.txt -g fern").contains("not both")
     expect run_command("-f gone.txt") == CommandResult {
       exit_code: 1,

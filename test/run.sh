@@ -26,5 +26,16 @@ a 6 -> a 0, a 45, a 90, a 135, a 180, a -135, a -90, a -45' > dense.txt
 "$PROGRAM" --grammar-file dense.txt 1000 9000 -o dense.svg
 expect_svg dense.svg
 
+# Another name for the grammar file doesn't get it overwritten.
+cp dense.txt before.txt
+ln -s dense.txt soft.txt
+ln dense.txt hard.txt
+for link in soft.txt hard.txt; do
+  status=0
+  "$PROGRAM" --grammar-file dense.txt 100 -o "$link" 2> /dev/null || status=$?
+  test "$status" = 2
+  cmp dense.txt before.txt
+done
+
 # The longest invented road makes most of a gigabyte, so it's counted and not saved.
 test "$("$PROGRAM" --bends 10000 | grep -c "class='panel'")" = 10000
