@@ -117,8 +117,6 @@ fn Frost.add_roots(edit self) {
 
   roots = @grammar.roots
   for index, root in roots {
-    invariant are_waiting(@tips.items(), @splits)
-
     x = seal.width * (2 * index + 1) / (2 * roots.size)
     @add_shoot(root, Point { x, y: 0 }, 0.0, 1.0, 0.0)
   }

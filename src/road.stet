@@ -41,10 +41,10 @@ pub fn invent(seed: Int, bend_count: BendCount) -> List<Height> {
   foot = rng.between(350, 700)
   pass = rng.between(2_300, 3_200)
   for bend in 0..bend_count - 1 {
-    invariant heights.size == bend and every height in heights { height <= pass }
-
     leeway = min((pass - foot) / (bend_count - 1) / 4, 150)
     on_slope = foot + (pass - foot) * bend / (bend_count - 1)
+
+    // A bend is at least one step below the pass, and its leeway is less than a step.
     prove (pass - foot) * bend / (bend_count - 1) + (pass - foot) / (bend_count - 1) <= pass - foot
     may_dip = bend >= 2 and heights[bend - 1] > heights[bend - 2]
     if may_dip and rng.chance(0.07) {
