@@ -171,3 +171,23 @@ test "the bag shows how far it has climbed, and the sky how high it is" {
     expect picture.sky(panel) == picture.sky(from_the_sea[at + 1])
   }
 }
+
+// The niches are drawn last, so one that overlapped the seal could hide the ruby.
+test "a panel's three lights stand side by side" {
+  panel = panels_of(0, [1_000])[0]
+  starts = ["mountain", "seal", "shrine"].map(class => between(group(panel, class), "'", "'"))
+  expect starts
+    == ["translate(0 0) scale(1)", "translate(180 0) scale(1)", "translate(672 0) scale(1)"]
+  for class in ["mountain", "shrine"] {
+    expect shape.far_corner(corners(group(panel, class).lines()[1])) == spot(168.0, 330.0)
+  }
+}
+
+test "most of the chips below the seal have flown once the bag bursts" {
+  chip_counts = panels_of(0, [0, 8_849]).map(panel => {
+    lemons = group(panel, "seal").lines().filter(line => line.contains("url(#lemon"))
+    lemons.count(line => corners(line).all(corner => corner.y > inner_edge))
+  })
+
+  expect chip_counts == [8, 3]
+}
