@@ -34,21 +34,50 @@ The seal is 480 wide and 240 deep. A length is from 6 to 240, a turn from -180 t
 from 1% to 100%. A rule with nothing after its arrow ends its branch.
 
 ## What's proved
-These hold for every road, of the record that the window is drawn from (src/drive.stet):
+These hold for every road, seed, grammar and packing height, whenever the program finishes.
+
+Of the record that the window is drawn from (src/drive.stet):
 - There's a panel for each bend, and each keeps every branch from the one below.
-- Branches grow only at a new height, with the bag still whole. They do grow there, if the air
-  pushes hard enough for the next split. Working out that push is only tested.
+- Branches grow only at a new height, with the bag still whole. There, just the splits open that the
+  air pushes hard enough for. If there are none, the next opens alone, provided that it's due within
+  350 m and isn't the one that bursts the bag. Working out the push is only tested.
 - The bag has burst exactly when a branch touches the outer edge, and it never mends.
+- A road ends as it would if it went straight to its summit, however many bends it has. This assumes
+  that the air thins with height, which a test checks for every meter.
 - No branch is nearer to the outer edge than the point chosen for the ruby, which is a branch's end
   or on the inner edge.
 - A bag that never goes above where it was packed has no branches.
 
+Of the splits (src/frost.stet):
+- Each springs from the inner edge or from an older one's end, and meets no older one but its parent
+  and those that spring from the same point. Telling whether two branches meet is only tested.
+- They come in order of the push that they take. Only the last touches the outer edge, and the
+  others stop at least 10 short of it.
+
+Of the drawing, where the proofs stop at which part is drawn, and don't reach the SVG:
+- The rose that's drawn is the golden tree if the record has a burst, and otherwise the throne.
+- A seal that holds draws one sliver, for the point chosen for the ruby. A burst seal draws none.
+- The color chosen for a smaller pane is never cooler. Measuring a pane is only tested.
+
+Of the command:
+- An invented road has the bends that were asked for, and ends at its highest, from 2,300 to 3,200 m.
+- It never reads the clock, or any randomness but the seed's.
+- It writes no window or grammar until it has checked that `--out` isn't the grammar file. The check
+  itself is only tested.
+
 ## What's only tested
-- That the SVG shows that record: the branches, one ruby in the right place, and the right rose.
-- That branches follow the grammar, never cross, and reach the outer edge in the end.
-- That branches only divide panes, and that a smaller pane is never cooler.
-- That the ending depends on the road's greatest height, and not on its number of bends.
-- That the same input gives the same window, and that the bag is plumper higher up.
-- Reading grammars and command lines.
+These are read back from the finished SVG, for the starters and for generated grammars, with bags
+packed at several heights:
+- It shows the record: the branches, one ruby in the right place, and the right rose and verdict.
+- The panes fill the seal, have the branches as edges, are only ever divided, and are never cooler
+  where they're smaller.
+
+And these:
+- At a higher bend, the SVG has a plumper bag, a car that's farther up and a darker sky.
+- Branches follow the grammar, end at least 5 from any older one, and reach the outer edge in the
+  end. So it's only tested that the program finishes.
+- In a tie, the older branch has the ruby.
+- The same input gives the same window, and the SVG is well formed.
+- Reading grammars and command lines, and that each option reaches the window.
 
 Indexes and arithmetic that aren't proved safe are checked as the program runs.
