@@ -1,3 +1,4 @@
+import tasks
 import ./grammar { Length, Percent, Starter, Turn, Wobble }
 import ./samples { OwnGrammar }
 
@@ -111,4 +112,13 @@ test "a seed repeats its frost, and another seed gives another" {
   frost = Starter.frost.grammar()
   expect grow(frost, 1) == grow(frost, 1)
   expect grow(frost, 1) != grow(frost, 2)
+}
+
+test "a grammar that forks every degree grows in little memory" {
+  set_time_limit(120s)
+  fan = List.filled_by(360, at => "a {at - 180}").join(", ")
+  limits = tasks.Limits { memory: 32 << 20 }
+  expect_frost(
+    tasks.isolated(limits: limits, () => grow(grammar.parse("start -> a 0\na 60 -> {fan}"), 1))
+  )
 }
