@@ -20,7 +20,10 @@ pub type Wobble = Int where 0 <= it <= 180
 pub type Percent = Int where 1 <= it <= 100
 
 // A split that opens at the end of a branch. It turns clockwise from its parent, in degrees.
-pub data Shoot { name: Text, turn: Turn, size: Percent = 100 }
+//
+// It's unique so that no rule can be copied. A copy for each of a rule's shoots would take memory
+// by the square of their number.
+pub unique type Shoot { pub name: Text, pub turn: Turn, pub size: Percent }
 
 pub data Rule { length: Length, shoots: List<Shoot> }
 
@@ -102,7 +105,7 @@ pub fn parse(source: Str) -> Grammar {
   for index, text in source.trim_prefix("\u{feff}").lines() {
     number = index + 1
     line = parse_line(text) catch problem { fail Mistake.on_line(number, problem) }
-    match line {
+    match take line {
       :blank => {}
       :wobble(degrees) => {
         if wobble is not none { fail Mistake.on_line(number, :repeated) }

@@ -3,16 +3,19 @@ fn complaint(source: Str) -> Text {
   "accepted"
 }
 
+fn spelled(shoots: [Shoot]) -> List<Text> {
+  shoots.map(shoot => "{shoot.name} {shoot.turn} {shoot.size}%")
+}
+
 test "a grammar is read, with its comments and blank lines skipped" {
   grammar = parse(
     "\u{feff}# mine\r\nstart -> a -5, b 5 50%\r\n\nwobble 3\na 20->a 0,b 60 # fork\na 9 ->\nb 6 ->"
   )
-  expect grammar.roots == [Shoot { name: "a", turn: -5 }, Shoot { name: "b", turn: 5, size: 50 }]
+  expect spelled(grammar.roots) == ["a -5 100%", "b 5 50%"]
   expect grammar.wobble == 3
-  expect grammar.rules_for("a") == [
-    Rule { length: 20, shoots: [Shoot { name: "a", turn: 0 }, Shoot { name: "b", turn: 60 }] },
-    Rule { length: 9, shoots: [] },
-  ]
+  [fork, end] = grammar.rules_for("a") else panic("two rules")
+  expect fork.length == 20 and spelled(fork.shoots) == ["a 0 100%", "b 60 100%"]
+  expect end.length == 9 and end.shoots.is_empty()
 }
 
 test "every starter is well formed" { expect complaint(each(Starter.all).source) == "accepted" }
