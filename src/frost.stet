@@ -44,7 +44,7 @@ spec fn fits_in(splits: [Split], at: Int) -> Bool {
 }
 
 // The end of a split, which is about to run on. Its heading is in degrees clockwise from outward.
-type Tip { at: Point, heading: F64, size: F64, pascals: Pascals, rule: Rule }
+type Tip { at: Point, heading: F64, size: F64, pascals: Pascals, rule: read Rule }
 
 type Frost { grammar: read Grammar, rng: random.Rng, tips: Heap<Tip>, splits: List<Split> }
 

@@ -35,6 +35,8 @@ pub type Grammar {
 }
 
 pub fn Grammar.rules_for(self, name: Str) -> [Rule] {
+  from self
+
   @rules.get(name) else panic("parse found a rule for every shoot")
 }
 

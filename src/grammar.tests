@@ -44,8 +44,8 @@ test "a damaged grammar is refused, or has a rule for every shoot" (position: u1
   expect not grammar.roots.is_empty()
   for root in grammar.roots { expect not grammar.rules_for(root.name).is_empty() }
   for _, rules in grammar.rules {
-    for shoot in rules.flat_map(rule => rule.shoots) {
-      expect not grammar.rules_for(shoot.name).is_empty()
+    for rule in rules {
+      for shoot in rule.shoots { expect not grammar.rules_for(shoot.name).is_empty() }
     }
   }
 }
