@@ -181,3 +181,10 @@ test "the window goes from calm blues to ever smaller, hotter panes" {
 
   expect cool_to_hot.all(glass => glazings[3].any(pane => pane.glass == glass))
 }
+
+test "a ruby near a side of the seal isn't drawn on the stone" {
+  panels = panels_of(Starter.lightning.grammar(), 5, 0, road.invent(5, 6))
+  paths = panels.flat_map(panel => picture.group(panel, "sliver").lines()[1..].map(picture.corners))
+  expect paths.any(path => path.any(corner => corner.x < 5.0 or corner.x > 475.0))
+  for path in paths { expect path.all(corner => 0.0 <= corner.x <= 480.0) }
+}
