@@ -188,3 +188,13 @@ test "a ruby near a side of the seal isn't drawn on the stone" {
   expect paths.any(path => path.any(corner => corner.x < 5.0 or corner.x > 475.0))
   for path in paths { expect path.all(corner => 0.0 <= corner.x <= 480.0) }
 }
+
+test "all of a light is drawn inside its frame, wherever the branches go" (branches: List<Branch>) {
+  var light = SealLight()
+  stop = Stop { height: 0, branch_count: branches.size, narrowest: seal.narrowest(branches) }
+  svg = light.draw(stop, branches).svg.text()
+  for line in svg.lines().filter(line => line.starts_with("<path")) {
+    corners = picture.corners(line)
+    expect corners.all(corner => 0.0 <= corner.x <= 480.0 and 0.0 <= corner.y <= 330.0)
+  }
+}
