@@ -14,6 +14,9 @@ const inner_edge = outer_edge + F64(seal.depth)
 
 fn spot_of(point: Point) -> Spot { spot(F64(point.x), inner_edge - F64(point.y)) }
 
+// Cuts off any part of a pane that would lie on the stone around the light.
+fn trimmed(pane: [Spot]) -> Polygon { shape.overlap(pane, rectangle(0.0, 0.0, width, height)) }
+
 // Draws each branch thicker the more branches spring from it, so that they taper like a tree's.
 fn leadwork(branches: [Branch]) -> Sheet {
   var sheet = Sheet(), beyond = Map<Point, Int>()
@@ -33,8 +36,8 @@ fn sliver(narrowest: Point) -> Sheet {
   tip = spot_of(narrowest)
   half_length = (tip.y - outer_edge) / 2.0
   center = spot(tip.x, outer_edge + half_length)
-  sheet.pane(diamond(center, 18.0, half_length + 13.0), :pearl)
-  sheet.pane(diamond(center, 10.5, half_length), :ruby)
+  sheet.pane(trimmed(diamond(center, 18.0, half_length + 13.0)), :pearl)
+  sheet.pane(trimmed(diamond(center, 10.5, half_length)), :ruby)
   sheet
 }
 
@@ -44,10 +47,7 @@ fn breach(at: Point) -> Sheet {
   for ray in -3..=3 {
     degrees = F64(ray) * 22.0
     jet = [gap, gap + shape.polar(120.0, degrees - 11.0), gap + shape.polar(120.0, degrees + 11.0)]
-    sheet.pane(
-      shape.overlap(jet, rectangle(0.0, 0.0, width, height)),
-      if ray % 2 == 0 { :lemon } else { :amber },
-    )
+    sheet.pane(trimmed(jet), if ray % 2 == 0 { :lemon } else { :amber })
   }
 
   sheet

@@ -189,7 +189,10 @@ test "a ruby near a side of the seal isn't drawn on the stone" {
   for path in paths { expect path.all(corner => 0.0 <= corner.x <= 480.0) }
 }
 
-test "all of a light is drawn inside its frame, wherever the branches go" (branches: List<Branch>) {
+test "all of a light is drawn inside its frame, wherever the branches go" (drawn: List<Branch>) {
+  // No branch is grown that would end where another does.
+  var ends = Set<Point>()
+  branches = drawn.filter(branch => ends.add(branch.to))
   var light = SealLight()
   stop = Stop { height: 0, branch_count: branches.size, narrowest: seal.narrowest(branches) }
   svg = light.draw(stop, branches).svg.text()

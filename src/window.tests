@@ -35,9 +35,13 @@ fn expect_ruby_or_breach(panel: Str, tip: Spot) {
     expect mark.lines()[1..].all(ray => corners(ray).has(tip))
   } else {
     ruby = mark.lines().last() else panic("an empty sliver")
-    [top, right, bottom, left] = corners(ruby) else panic("a sliver has four corners")
-    expect ruby.contains("url(#ruby") and top == spot(tip.x, outer_edge) and bottom == tip
-    expect left.x < tip.x < right.x
+    downward = corners(ruby).sorted_by(corner => corner.y)
+    expect ruby.contains("url(#ruby")
+    expect downward.first() == spot(tip.x, outer_edge) and downward.last() == tip
+
+    // It's 21 wide, unless a side of the seal cuts it off.
+    across = corners(ruby).map(corner => corner.x).sorted_by(x => x)
+    expect across.first() == max(tip.x - 10.5, 0.0) and across.last() == min(tip.x + 10.5, 480.0)
   }
 }
 
