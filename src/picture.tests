@@ -37,6 +37,11 @@ pub fn group(svg: Str, class: Str) -> Text {
 // Says whether a group is drawn in its parent's coordinates.
 pub fn is_unmoved(group: Str) -> Bool { group.starts_with(" transform='translate(0 0) scale(1)'>") }
 
+// Says whether these groups are the last things that are drawn in their parent, in this order.
+pub fn are_on_top(parent: Str, classes: [Str]) -> Bool {
+  parent.ends_with(classes.map(class => "<g class='{class}'{group(parent, class)}</g>\n").join(""))
+}
+
 // Returns the corners of the path on this line.
 pub fn corners(line: Str) -> List<Spot> {
   between(line, "d='M", "'").trim_suffix("z").words().map(pair => {

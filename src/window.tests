@@ -45,6 +45,16 @@ fn expect_ruby_or_breach(panel: Str, tip: Spot) {
   }
 }
 
+// Checks that the branches are drawn last and stand out from the hairlines around the panes, and
+// that only they lie on top of the ruby or the breach.
+fn expect_in_plain_view(panel: Str) {
+  mark = if panel.contains("class='breach'") { "breach" } else { "sliver" }
+  expect picture.are_on_top(group(panel, "seal"), [mark, "branches"])
+  for lead in group(panel, "branches").lines()[1..] {
+    expect between(lead, "stroke-width='", "'").to_float() is some(thick) and 2.0 < thick < 14.0
+  }
+}
+
 fn expect_rules(grammar: Grammar, seed: Int, packed_at: Height, heights: [Height]) {
   trip = drive.along(packed_at, heights, frost.grow(grammar, seed))
   svg = svg_of(trip)
@@ -61,6 +71,7 @@ fn expect_rules(grammar: Grammar, seed: Int, packed_at: Height, heights: [Height
     if branches.size > below.size { expect heights[at] > highest and burst_bend is none }
     tip = farthest_tip(branches)
     expect_ruby_or_breach(panel, tip)
+    expect_in_plain_view(panel)
     if tip.y == outer_edge and burst_bend is none { burst_bend = at }
     below = branches
     highest = max(highest, heights[at])
@@ -117,6 +128,35 @@ test "the window is read from the bottom" {
   expect panels[1].contains("Bend 2  ·  3,000 m  ·  703 hPa")
   tops = panels.map(panel => between(panel, "translate(80 ", ")").to_int() else panic("no top"))
   expect tops[0] == tops[1] + 388
+}
+
+// Returns how far down its parent a group's origin is.
+fn origin_y(part: Str) -> F64 {
+  between(part, "translate(", ")").words().last()?.to_float() else panic("no origin")
+}
+
+test "the rose, the panels and the plaques are all on the page, and none covers another" {
+  svg = svg_of(drive_with(:frost, 1, road.invent(1, each(1, 2, 9))))
+  hub = origin_y(group(svg, "rose"))
+
+  // These are each part's top and height, from the top of the window down.
+  var parts: List<(F64, F64)> = [(hub - 400.0, 800.0), (origin_y(group(svg, "verdict")), 46.0)]
+  for panel in reverse groups(svg, "panel") {
+    parts.push((origin_y(panel), 330.0))
+    parts.push((origin_y(panel) + origin_y(group(panel, "sill")), 34.0))
+  }
+
+  parts.push((origin_y(group(svg, "title")), 64.0))
+  parts.push((origin_y(group(svg, "dedication")), 34.0))
+  var bottom = 0.0
+  for (top, height) in parts {
+    expect top >= bottom
+    bottom = top + height
+  }
+
+  expect between(svg, "viewBox='0 0 1000 ", "'").to_float() is some(page) and bottom <= page
+  expect picture.is_unmoved(group(svg, "head"))
+  expect picture.are_on_top(group(svg, "head"), ["rose", "verdict"])
 }
 
 fn panels_of(packed_at: Height, heights: [Height]) -> List<Text> {
