@@ -57,8 +57,6 @@ fn Options.would_overwrite_grammar(self) -> Bool {
 }
 
 fn run(options: Options) -> u8 {
-  claim before io.save_or_print(_, _) { Options.would_overwrite_grammar returned false }
-
   if options.would_overwrite_grammar() {
     return cli.report(cli.invalid(program, "--out would overwrite the grammar file"))
   }
@@ -82,6 +80,10 @@ fn run(options: Options) -> u8 {
 fn main() -> u8 {
   claim never uses Clock
   claim never uses Random
+
+  // No file is written, in any way, until --out is known not to be the grammar file.
+  claim before io.save_or_print(_, _) { Options.would_overwrite_grammar returned false }
+  claim never uses files except [io.save_or_print, io.read_text, io.is_same_file]
 
   options = cli.read<Options>(program) catch e { return cli.report(e) }
   run(options) catch e {
