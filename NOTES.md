@@ -7,6 +7,19 @@
   A burst seal holds nothing, so it has a golden breach and no ruby.
 - **Must every panel's air be thinner?** Only on a road that climbs. A road may dip, and there the
   air thickens and the bag slackens, while the branches stay as they were.
+- **Must every climb pry farther?** A split opens whole or not at all, so a long one keeps a panel
+  waiting. With `start -> a 0` and `a 240 ->`, nothing has grown at 2,000 m. The alternative is to
+  let a split open part of the way.
+- **Should a shrunken branch take less air?** It takes as much as its rule's full length. So
+  `a 240 -> a 0` at 10% holds on Everest, and `a 24 -> a 0`, which looks the same, bursts by
+  3,500 m. The alternative is to go by the length that's drawn, which changes the starters' windows.
+- **May a branch lie along another, or along a side of the seal?** It may, and there it's hard to
+  see, even if it's the one that bursts the bag. Of two with the same start and turn, the longer can
+  cover the shorter, which then forks no more. The alternative is not to grow them, which changes a
+  few windows in a hundred.
+- **Should the bag be packed where the road starts?** It's packed at sea level unless `--packed-at`
+  says otherwise, and an invented road ignores that option. So nothing grows on a climb from -400 m
+  to 0, or on an invented road with a bag from above 3,200 m.
 
 ## Rules that must always hold
 1. Each panel keeps every branch from the one below.
@@ -21,12 +34,13 @@
 ## Other rules
 - A new height is one above every earlier bend, and above where the bag was packed.
 - A split opens when the pressure is enough for it. A small climb that opens none may open the next
-  one up to 350 m early, unless that one would burst the bag. So a very small climb may show
-  no growth, and a climb may add side branches without shortening the ruby.
+  one up to 350 m early, unless that one would burst the bag. So a climb may show no growth, or
+  add side branches without shortening the ruby.
 - If two branches tie for the narrowest stretch, the older one has the ruby. With no branches, the
-  ruby spans the middle of the seal.
-- A branch isn't grown if it would cross another, end within 5 of one, leave by a side or the inner
-  edge, or be no longer than 5. One that gets closer than 10 to the outer edge tears through.
+  ruby spans the middle of the seal. Near a side of the seal, it's cut off there.
+- A branch isn't grown if it would cross another, end closer than 5 to one or to the inner edge,
+  leave by a side or the inner edge, or be no longer than 5. One that gets closer than 10 to the
+  outer edge tears through.
 - If every branch has stopped, the grammar's first root starts again from the narrowest stretch,
   heading straight out.
 - Heights are whole meters within 100,000 of sea level. An invented road has 1 to 10,000 bends, and
@@ -34,3 +48,5 @@
 - The seed is 1 unless one is given. It shapes the splits on a given road too.
 - A wrong command line or grammar exits with 2, and a file that can't be read or written with 1.
   `--out` may not name the grammar file.
+- `--out` is replaced whole or not at all. A run that's killed while it saves leaves a hidden
+  temporary file beside it.

@@ -50,7 +50,8 @@ Of the record that the window is drawn from (src/drive.stet):
 
 Of the splits (src/frost.stet):
 - Each springs from the inner edge or from an older one's end, and meets no older one but its parent
-  and those that spring from the same point. Telling whether two branches meet is only tested.
+  and those that spring from the same point, which it may lie along. Telling whether two branches
+  meet is only tested.
 - They come in order of the push that they take. Only the last touches the outer edge, and the
   others stop at least 10 short of it.
 
@@ -62,18 +63,23 @@ Of the drawing, where the proofs stop at which part is drawn, and don't reach th
 Of the command:
 - An invented road has the bends that were asked for, and ends at its highest, from 2,300 to 3,200 m.
 - It never reads the clock, or any randomness but the seed's.
-- It writes no window or grammar until it has checked that `--out` isn't the grammar file. The check
-  itself is only tested.
+- It writes no file until it has checked that `--out` isn't the grammar file. The check itself is
+  only tested.
 
 ## What's only tested
 These are read back from the finished SVG, for the starters and for generated grammars, with bags
 packed at several heights:
 - It shows the record: the branches, one ruby in the right place, and the right rose and verdict.
+  The branches and the ruby lie on top of the glass.
 - The panes fill the seal, have the branches as edges, are only ever divided, and are never cooler
   where they're smaller.
 
 And these:
-- At a higher bend, the SVG has a plumper bag, a car that's farther up and a darker sky.
+- At a higher bend, the SVG's car is no lower and its sky no lighter. A whole bag is plumper 300 m
+  higher up, though a few meters may not show.
+- The rose, the panels and the plaques are on the page and don't overlap, and all that's drawn of a
+  seal stays inside its frame.
+- A grammar that forks 360 ways grows in 32 MB.
 - Branches follow the grammar, end at least 5 from any older one, and reach the outer edge in the
   end. So it's only tested that the program finishes.
 - In a tie, the older branch has the ruby.

@@ -4,7 +4,8 @@ import random
 import ./grammar { Grammar, Rule, Shoot }
 import ./seal { Across, Branch, Outward, Point }
 
-// What it takes to pry open one unit of length. A bag from sea level bursts at about 2,700 m.
+// What it takes to pry open one unit of a rule's length, however much its branch has shrunk. A bag
+// from sea level bursts at about 2,700 m.
 const pascals_per_unit = 132.0
 
 // A branch isn't grown if it would end closer than this to another. So a seal has room for only so
@@ -123,7 +124,7 @@ fn Frost.add_roots(edit self) {
 }
 
 // When every branch has stopped, the air starts again where the seal is narrowest, and heads
-// straight out. Nothing can be in its way there, so every seal gives way in the end.
+// straight out. Nothing can be in its way there, so the splits reach the outer edge in the end.
 fn Frost.start_again(edit self) {
   weakest = seal.narrowest(@splits.map(split => split.branch))
   @add_tip(@grammar.roots[0].name, weakest, 0.0, 1.0, @splits.last()?.pascals else 0.0)
