@@ -118,3 +118,25 @@ test "a road that makes no sense is refused" with scenarios {
     expect refusal("100 --bends 3").contains("not both")
   })
 }
+
+// Returns what's said of a drive with this grammar, once its window has been saved.
+fn verdict_with(source: Str, arguments: Str) -> Text {
+  write_file("g.txt", source)
+  run = run_command("-f g.txt -o w.svg {arguments}")
+  expect run.exit_code == 0 and run.stdout == ""
+  run.stderr.trim_suffix(".\n")
+}
+
+test "a shrunken branch takes no more air than a short one" with scenarios {
+  with_tool(() => {
+    for source in ["start -> a 0\na 24 -> a 0", "start -> a 0 10%\na 240 -> a 0"] {
+      expect verdict_with(source, "1000 2000 3500 8849")
+        == "The bag burst at bend 3 of 4, at 3,500 m"
+    }
+
+    expect verdict_with("start -> a 0 50%\na 96 -> b 0 50%\nb 96 -> b 0", "1000 2000")
+      == "The bag held, with 40% of its seal to spare"
+    expect verdict_with("start -> a 0\na 60 -> a 25 70%, a -25 70%", "9000")
+      == "The bag burst at bend 1 of 1, at 9,000 m"
+  })
+}
