@@ -99,6 +99,45 @@ test "a branch follows its rule's length, turn and size" {
     == [(240, 100), (280, 100), (280, 220), (280, 240)]
 }
 
+// Returns the air that each split takes beyond the one before it.
+fn efforts(source: Str, seed: Int) -> List<F64> {
+  totals = [0.0] + grow(grammar.parse(source), seed).map(split => F64(split.pascals))
+  List.filled_by(totals.size - 1, at => totals[at + 1] - totals[at])
+}
+
+// One branch of a chain. It leans so little from straight out that nothing gets in its way.
+data Link { length: Length, size: Percent, lean: Lean }
+type Lean = Int where -30 <= it <= 30
+type Chain = List<Link> where 1 <= it.size <= 6
+
+// A seed makes the nth branch of every chain equally tough, so a plain chain tells how tough.
+test "a branch takes air by its length once shrunk, however that's spelled" (
+  chain: Chain,
+  seed: Int,
+) {
+  var source = "start", lean = 0
+  for at, link in chain {
+    source.add(" -> n{at} {link.lean - lean} {link.size}%\nn{at} {link.length}")
+    lean = link.lean
+  }
+
+  per_unit = efforts("start -> a 0\na 6 -> a 0", seed).map(effort => effort / 6.0)
+  var size = 1.0
+  for at, effort in efforts("{source} ->", seed).first_items(chain.size) {
+    size *= F64(chain[at].size) / 100.0
+    length = F64(chain[at].length) * size
+
+    // A shorter one may not be grown, and then the splits are no longer those of the chain.
+    if length < 6.0 { break }
+    expect (effort - length * per_unit[at]).abs() < 1e-6
+  }
+}
+
+test "a full-size branch takes air by its rule's length, even if the outer edge cuts it short" {
+  expect efforts("start -> a 0\na 100 -> a 0", 1).map(effort => effort.round())
+    == [20_022.0, 18_805.0, 7_395.0]
+}
+
 test "a grammar that stops starts again at the narrowest stretch" {
   expect tips_of("start -> a 180\na 100 ->") == [(240, 100), (240, 200), (240, 240)]
 }
