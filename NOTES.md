@@ -10,9 +10,6 @@
 - **Must every climb pry farther?** A split opens whole or not at all, so a long one keeps a panel
   waiting. With `start -> a 0` and `a 240 ->`, nothing has grown at 2,000 m. The alternative is to
   let a split open part of the way.
-- **Should a shrunken branch take less air?** It takes as much as its rule's full length. So
-  `a 240 -> a 0` at 10% holds on Everest, and `a 24 -> a 0`, which looks the same, bursts by
-  3,500 m. The alternative is to go by the length that's drawn, which changes the starters' windows.
 - **May a branch lie along another, or along a side of the seal?** It may, and there it's hard to
   see, even if it's the one that bursts the bag. Of two with the same start and turn, the longer can
   cover the shorter, which then forks no more. The alternative is not to grow them, which changes a
@@ -30,6 +27,9 @@
 5. Branches only ever divide the panes, and a smaller pane is never cooler.
 6. The same road, seed and grammar always give the same window.
 7. Whether the bag holds depends on how high the road goes, and not on how many bends it has.
+8. The air that a branch takes goes by its length once shrunk, however the grammar spells that
+   length. That's its rule's length times every size that it inherits, before any rounding, or
+   cutting at the outer edge.
 
 ## Other rules
 - A new height is one above every earlier bend, and above where the bag was packed.

@@ -31,7 +31,8 @@ A grammar looks like this:
     twig 18 -> twig 10 80%                    # turn by 10 degrees, and shrink to 80%
 
 The seal is 480 wide and 240 deep. A length is from 6 to 240, a turn from -180 to 180, and a size
-from 1% to 100%. A rule with nothing after its arrow ends its branch.
+from 1% to 100%. A rule with nothing after its arrow ends its branch. A branch takes air by its
+length once shrunk, so 240 at 10% takes as much as 24.
 
 ## What's proved
 These hold for every road, seed, grammar and packing height, whenever the program finishes.
@@ -82,6 +83,7 @@ And these:
 - A grammar that forks 360 ways grows in 32 MB.
 - Branches follow the grammar, end at least 5 from any older one, and reach the outer edge in the
   end. So it's only tested that the program finishes.
+- A branch takes air by its length once shrunk, however the grammar spells that.
 - In a tie, the older branch has the ruby.
 - The same input gives the same window, and the SVG is well formed.
 - Reading grammars and command lines, and that each option reaches the window.

@@ -4,8 +4,8 @@ import random
 import ./grammar { Grammar, Rule, Shoot }
 import ./seal { Across, Branch, Outward, Point }
 
-// What it takes to pry open one unit of a rule's length, however much its branch has shrunk. A bag
-// from sea level bursts at about 2,700 m.
+// What it takes to pry open one unit of a branch's length. A bag from sea level bursts at about
+// 2,700 m.
 const pascals_per_unit = 132.0
 
 // A branch isn't grown if it would end closer than this to another. So a seal has room for only so
@@ -62,10 +62,13 @@ spec fn can_follow(splits: [Split], at: Point, pascals: Pascals) -> Bool {
     and (at.y == 0 or any parent in 0..splits.size { splits[parent].branch.to == at })
 }
 
+// Returns how far a rule runs once it has shrunk, before it's rounded or cut at the outer edge.
+fn shrunken_length(rule: Rule, size: F64) -> F64 { F64(rule.length) * size }
+
 // Returns the branch that a tip would run along, or none if it has dwindled away, or would leave by
 // a side or by the inner edge.
 fn Tip.branch(self) -> Branch? {
-  length = F64(@rule.length) * @size
+  length = shrunken_length(@rule, @size)
   if length <= F64(clearance) { return none }
   across = length * @heading.to_radians().sin()
   outward = length * @heading.to_radians().cos()
@@ -97,7 +100,7 @@ fn Frost.add_tip(edit self, name: Str, at: Point, heading: F64, size: F64, pasca
   rules = @grammar.rules_for(name)
   rule = rules[@rng.below(rules.size)]
   toughness = 0.35 + 1.3 * @rng.float()
-  effort: Pascals = F64(rule.length) * toughness * pascals_per_unit
+  effort: Pascals = shrunken_length(rule, size) * toughness * pascals_per_unit
   @tips.push(Tip { at, heading, size, pascals: pascals + effort, rule }, is_weaker)
 }
 

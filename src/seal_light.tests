@@ -183,7 +183,7 @@ test "the window goes from calm blues to ever smaller, hotter panes" {
 }
 
 test "a ruby near a side of the seal isn't drawn on the stone" {
-  panels = panels_of(Starter.lightning.grammar(), 5, 0, road.invent(5, 6))
+  panels = panels_of(grammar.parse("start -> a {each(-80, 80)}\na 238 ->"), 1, 0, [6_000])
   paths = panels.flat_map(panel => picture.group(panel, "sliver").lines()[1..].map(picture.corners))
   expect paths.any(path => path.any(corner => corner.x < 5.0 or corner.x > 475.0))
   for path in paths { expect path.all(corner => 0.0 <= corner.x <= 480.0) }
