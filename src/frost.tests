@@ -73,6 +73,21 @@ test "a branch isn't grown if it would leave the seal, dwindle away or end too n
   expect side_tips("a 90", "a 50 -> b 90\nb 50 -> c 90\nc 90 ->") == [(290, 50), (290, 100)]
 }
 
+test "the branch that bursts the bag doesn't run up a side" {
+  expect tips_of("start -> a 0\na 20 -> b 90\nb 240 -> c -90\nc 240 ->")
+    == List.filled_by(11, at => (240, 20 + 20 * at)) + [(240, 240)]
+}
+
+test "a branch isn't grown if it would pass closer than 5 to the end of one from the same point" {
+  expect side_tips("a 90, b 92", "a 10 ->\nb 200 ->") == [(250, 100)]
+  expect side_tips("a 90, b 114", "a 10 ->\nb 200 ->") == [(250, 100)]
+  expect side_tips("a 90, b 121", "a 10 ->\nb 180 ->") == [(250, 100), (394, 7)]
+
+  // The older one ends exactly 5, and then 4, above the newer.
+  expect side_tips("a 120, b 90", "a 10 ->\nb 200 ->") == [(249, 95), (440, 100)]
+  expect side_tips("a 114, b 90", "a 10 ->\nb 200 ->") == [(249, 96)]
+}
+
 test "a branch strays by up to the wobble, to either side" {
   strays = List.filled_by(50, seed => {
     grow(grammar.parse("start -> a 0\nwobble 30\na 100 ->"), seed)[0].branch.to.x - 240

@@ -140,3 +140,20 @@ test "a shrunken branch takes no more air than a short one" with scenarios {
       == "The bag burst at bend 1 of 1, at 9,000 m"
   })
 }
+
+test "a branch can't run up a side of the seal, lost in the frame" with scenarios {
+  with_tool(() => {
+    up_the_side = "start -> a 0\na 20 -> b 90\nb LENGTH -> c -90\nc 240 ->"
+    expect verdict_with(up_the_side.replace("LENGTH", "236"), "1000 4000")
+      == "The bag held, with 8% of its seal to spare"
+    expect verdict_with(up_the_side.replace("LENGTH", "235"), "1000 4000")
+      == "The bag held, with 91% of its seal to spare"
+  })
+}
+
+test "a branch can't be laid over an older one" with scenarios {
+  with_tool(() => {
+    expect verdict_with("start -> a 0\na 60 -> b 0, c 0\nb 10 ->\nc 150 ->", "1000 3000")
+      == "The bag held, with 41% of its seal to spare"
+  })
+}
