@@ -44,6 +44,16 @@ spec fn fits_in(splits: [Split], at: Int) -> Bool {
     }
 }
 
+// Says that a split can be seen, and hides no other. It ends at least 5 from each side, and passes
+// at least 5 from the end of each older one that springs from the same point.
+spec fn stands_clear(splits: [Split], at: Int) -> Bool {
+  branch = splits[at].branch
+  5 <= branch.to.x <= seal.width - 5 and every earlier in 0..at {
+    older = splits[earlier].branch
+    if older.from == branch.from { not branch.passes_closer_than(5, older.to) }
+  }
+}
+
 // The end of a split, which is about to run on. Its heading is in degrees clockwise from outward.
 type Tip { at: Point, heading: F64, size: F64, pascals: Pascals, rule: read Rule }
 
@@ -137,6 +147,7 @@ fn Frost.start_again(edit self) {
 pub fn grow(grammar: Grammar, seed: Int) -> List<Split> {
   claim ends_in_a_breach(result)
   claim every at in 0..result.size { fits_in(result, at) }
+  claim every at in 0..result.size { stands_clear(result, at) }
 
   // While the bag holds, there's room for a ruby that's long enough to see.
   claim every split in result {
@@ -152,6 +163,7 @@ pub fn grow(grammar: Grammar, seed: Int) -> List<Split> {
     }
 
     invariant every at in 0..frost.splits.size { fits_in(frost.splits, at) }
+    invariant every at in 0..frost.splits.size { stands_clear(frost.splits, at) }
     invariant every later in 0..frost.splits.size {
       every earlier in 0..later { frost.splits[earlier].pascals <= frost.splits[later].pascals }
     }

@@ -2,8 +2,19 @@ import tasks
 import ./grammar { Length, Percent, Starter, Turn, Wobble }
 import ./samples { OwnGrammar }
 
-// Checks that the splits form trees that are rooted in the inner edge and never cross or crowd,
-// that they open in order of pressure, and that only the last reaches the outer edge.
+// Says whether all of one branch is closer than `gap` to another, give or take a float's error.
+fn is_under(branch: Branch, cover: Branch, gap: F64) -> Bool {
+  [branch.from, branch.to].all(end => cover.distance_to(end) < gap - 1e-9)
+}
+
+// Says whether two branches have a stretch in common, and not just a point.
+fn overlap(a: Branch, b: Branch) -> Bool {
+  ends = [a.from, a.to, b.from, b.to]
+  Set.of(ends.filter(end => a.distance_to(end) + b.distance_to(end) < 1e-9)).size > 1
+}
+
+// Checks that the splits form trees that are rooted in the inner edge and never cross, crowd or
+// hide, that they open in order of pressure, and that only the last reaches the outer edge.
 fn expect_frost(splits: [Split]) {
   for at, split in splits {
     branch = split.branch
@@ -14,6 +25,12 @@ fn expect_frost(splits: [Split]) {
     })
 
     expect branch.to.y >= 5 and earlier.all(older => older.distance_to(branch.to) >= 5.0)
+    expect 5 <= branch.to.x <= 475
+    for older in earlier.filter(older => older.is_around(branch, 0)) {
+      expect not overlap(older, branch)
+      if older.from == branch.from { expect not is_under(older, branch, 5.0) }
+    }
+
     expect at == 0 or splits[at - 1].pascals <= split.pascals
     if at == splits.size - 1 {
       expect branch.to.y == seal.depth
@@ -50,6 +67,41 @@ test "any grammar reaches the outer edge" (
 test "a grammar with several roots, names and rules grows like frost" (own: OwnGrammar, seed: Int) {
   set_time_limit(120s)
   expect_frost(grow(own.grammar(), seed))
+}
+
+// With few turns and lengths, and no wobble, branches often line up with each other and the sides.
+table Bearing  | turn: Turn {
+  ahead        | 0
+  nearly_ahead | 2
+  right        | 90
+  left         | -90
+  aslant       | 65
+  back         | 180
+}
+
+table Reach       | length: Length {
+  stub            | 6
+  twig            | 20
+  bough           | 60
+  short_of_a_side | 235
+  to_a_side       | 240
+}
+
+data Arm { bearing: Bearing, reach: Reach }
+type Arms = List<Arm> where 1 <= it.size <= 3
+
+test "where branches line up, none lies along another or along a side" (
+  levels: [Arms; 4],
+  seed: Int,
+) {
+  set_time_limit(120s)
+  var source = "start -> twig0 0\n"
+  for at, arms in levels {
+    shoots = arms.map(arm => "{arm.reach.name}{(at + 1) % 4} {arm.bearing.turn}").join(", ")
+    for reach in Reach.all { source.add("{reach.name}{at} {reach.length} -> {shoots}\n") }
+  }
+
+  expect_frost(grow(grammar.parse(source), seed))
 }
 
 // Returns where the side branches end, on a stem that ends at 240, 100. It leaves out what grows

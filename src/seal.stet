@@ -68,3 +68,19 @@ pub fn Branch.distance_to(self, point: Point) -> F64 {
 
   (x - along * run_x).hypot(y - along * run_y)
 }
+
+// Says whether any part of the branch is closer than `gap` to the point. It works in whole numbers,
+// since `distance_to` can make a slanting branch that's exactly `gap` away seem a hair closer.
+pub fn Branch.passes_closer_than(self, gap: Outward, point: Point) -> Bool {
+  (run_x, run_y) = (@to.x - @from.x, @to.y - @from.y)
+  (x, y) = (point.x - @from.x, point.y - @from.y)
+  length_squared = run_x * run_x + run_y * run_y
+  (along, aside) = (x * run_x + y * run_y, x * run_y - y * run_x)
+  if along <= 0 {
+    x * x + y * y < gap * gap
+  } else if along >= length_squared {
+    (x - run_x) * (x - run_x) + (y - run_y) * (y - run_y) < gap * gap
+  } else {
+    aside * aside < gap * gap * length_squared
+  }
+}

@@ -24,6 +24,20 @@ test "distance is measured to the nearest part of a branch" {
   expect upright.distance_to(Point { x: 13, y: 24 }) == 5.0
 }
 
+// The proof that branches keep clear of each other takes `passes_closer_than` on trust.
+test "a branch passes closer than a gap exactly if its distance is less" {
+  for run in 0..21 * 21 {
+    passing = branch(20, 20, 10 + run % 21, 10 + run / 21)
+    for at in 0..41 * 41 {
+      point = Point { x: at % 41, y: at / 41 }
+      for gap in [2, 5] {
+        is_closer = passing.distance_to(point) < F64(gap) - 1e-9
+        expect passing.passes_closer_than(gap, point) == is_closer
+      }
+    }
+  }
+}
+
 // Says whether a point is on a branch, by whether the two ends lie in opposite directions from it.
 fn lies_on(point: Point, on: Branch) -> Bool {
   (a_x, a_y) = (on.from.x - point.x, on.from.y - point.y)
