@@ -10,10 +10,6 @@
 - **Must every climb pry farther?** A split opens whole or not at all, so a long one keeps a panel
   waiting. With `start -> a 0` and `a 240 ->`, nothing has grown at 2,000 m. The alternative is to
   let a split open part of the way.
-- **May a branch lie along another, or along a side of the seal?** It may, and there it's hard to
-  see, even if it's the one that bursts the bag. Of two with the same start and turn, the longer can
-  cover the shorter, which then forks no more. The alternative is not to grow them, which changes a
-  few windows in a hundred.
 - **Should the bag be packed where the road starts?** It's packed at sea level unless `--packed-at`
   says otherwise, and an invented road ignores that option. So nothing grows on a climb from -400 m
   to 0, or on an invented road with a bag from above 3,200 m.
@@ -30,6 +26,8 @@
 8. The air that a branch takes goes by its length once shrunk, however the grammar spells that
    length. That's its rule's length times every size that it inherits, before any rounding, or
    cutting at the outer edge.
+9. No branch lies along another, or along a side of the seal, and every grammar's splits still
+   reach the outer edge in the end.
 
 ## Other rules
 - A new height is one above every earlier bend, and above where the bag was packed.
@@ -38,9 +36,11 @@
   add side branches without shortening the ruby.
 - If two branches tie for the narrowest stretch, the older one has the ruby. With no branches, the
   ruby spans the middle of the seal. Near a side of the seal, it's cut off there.
-- A branch isn't grown if it would cross another, end closer than 5 to one or to the inner edge,
-  leave by a side or the inner edge, or be no longer than 5. One that gets closer than 10 to the
-  outer edge tears through.
+- A branch isn't grown if it would cross another, end closer than 5 to one, to a side or to the
+  inner edge, leave the seal that way, or be no longer than 5. Nor is it if it would pass closer
+  than 5 to the end of an older branch from the same point. A gap of exactly 5 is allowed. A branch
+  that isn't grown has no shoots.
+- A branch that gets closer than 10 to the outer edge tears through.
 - If every branch has stopped, the grammar's first root starts again from the narrowest stretch,
   heading straight out.
 - Heights are whole meters within 100,000 of sea level. An invented road has 1 to 10,000 bends, and

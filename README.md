@@ -51,8 +51,9 @@ Of the record that the window is drawn from (src/drive.stet):
 
 Of the splits (src/frost.stet):
 - Each springs from the inner edge or from an older one's end, and meets no older one but its parent
-  and those that spring from the same point, which it may lie along. Telling whether two branches
-  meet is only tested.
+  and those that spring from the same point. Telling whether two branches meet is only tested.
+- Each ends at least 5 from both sides, and passes at least 5 from the end of any older one from the
+  same point. Measuring that gap is only tested.
 - They come in order of the push that they take. Only the last touches the outer edge, and the
   others stop at least 10 short of it.
 
@@ -81,8 +82,8 @@ And these:
 - The rose, the panels and the plaques are on the page and don't overlap, and all that's drawn of a
   seal stays inside its frame.
 - A grammar that forks 360 ways grows in 32 MB.
-- Branches follow the grammar, end at least 5 from any older one, and reach the outer edge in the
-  end. So it's only tested that the program finishes.
+- Branches follow the grammar, end at least 5 from any older one, have no stretch in common, and
+  reach the outer edge in the end. So it's only tested that the program finishes.
 - A branch takes air by its length once shrunk, however the grammar spells that.
 - In a tie, the older branch has the ruby.
 - The same input gives the same window, and the SVG is well formed.

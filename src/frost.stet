@@ -8,8 +8,8 @@ import ./seal { Across, Branch, Outward, Point }
 // 2,700 m.
 const pascals_per_unit = 132.0
 
-// A branch isn't grown if it would end closer than this to another. So a seal has room for only so
-// many, however fast the grammar forks.
+// A branch isn't grown if it would end closer than this to another, to a side or to the inner edge.
+// So a seal has room for only so many, however fast the grammar forks.
 const clearance = 5
 
 // The last of the seal is too thin to hold, so a branch that gets this close tears through it.
@@ -75,8 +75,8 @@ spec fn can_follow(splits: [Split], at: Point, pascals: Pascals) -> Bool {
 // Returns how far a rule runs once it has shrunk, before it's rounded or cut at the outer edge.
 fn shrunken_length(rule: Rule, size: F64) -> F64 { F64(rule.length) * size }
 
-// Returns the branch that a tip would run along, or none if it has dwindled away, or would leave by
-// a side or by the inner edge.
+// Returns the branch that a tip would run along, or none if it has dwindled away, or wouldn't end
+// clear of the sides and the inner edge.
 fn Tip.branch(self) -> Branch? {
   length = shrunken_length(@rule, @size)
   if length <= F64(clearance) { return none }
@@ -91,11 +91,14 @@ fn Tip.branch(self) -> Branch? {
     y: if y > seal.depth - thinnest_seal { seal.depth } else { Outward(y) },
   }
 
+  if not clearance <= to.x <= seal.width - clearance { return none }
   Branch { from: @at, to }
 }
 
+// Says whether a branch would hide an older one, end too near it or cross it.
 fn blocks(older: Branch, branch: Branch) -> Bool {
   if not older.is_around(branch, clearance) { return false }
+  if older.from == branch.from and branch.passes_closer_than(clearance, older.to) { return true }
   is_joined = older.from == branch.from or older.to == branch.from
   older.distance_to(branch.to) < F64(clearance) or (older.meets(branch) and not is_joined)
 }
@@ -137,7 +140,8 @@ fn Frost.add_roots(edit self) {
 }
 
 // When every branch has stopped, the air starts again where the seal is narrowest, and heads
-// straight out. Nothing can be in its way there, so the splits reach the outer edge in the end.
+// straight out. Nothing can be in its way there: that point is clear of the sides, and any older
+// branch from it ends at least the clearance away. So the splits reach the outer edge in the end.
 fn Frost.start_again(edit self) {
   weakest = seal.narrowest(@splits.map(split => split.branch))
   @add_tip(@grammar.roots[0].name, weakest, 0.0, 1.0, @splits.last()?.pascals else 0.0)

@@ -113,7 +113,8 @@ fn side_tips(shoots: Str, rules: Str) -> List<(Int, Int)> {
 }
 
 test "a branch isn't grown if it would leave the seal, dwindle away or end too near another" {
-  expect side_tips("a 90", "a 240 ->") == [(480, 100)]
+  expect side_tips("a 90, a -90", "a 235 ->") == [(5, 100), (475, 100)]
+  expect side_tips("a 90, a -90", "a {each(236, 240)} ->") == []
   expect side_tips("a 90", "a 200 -> b 0\nb 41 ->") == [(440, 100)]
   expect side_tips("a -90", "a 200 -> b 0\nb 41 ->") == [(40, 100)]
   expect side_tips("a 90", "a 50 -> b 90\nb 95 ->") == [(290, 5), (290, 100)]
@@ -138,6 +139,16 @@ test "a branch isn't grown if it would pass closer than 5 to the end of one from
   // The older one ends exactly 5, and then 4, above the newer.
   expect side_tips("a 120, b 90", "a 10 ->\nb 200 ->") == [(249, 95), (440, 100)]
   expect side_tips("a 114, b 90", "a 10 ->\nb 200 ->") == [(249, 96)]
+}
+
+test "a slanting branch may pass exactly 5 from the end of one from the same point" {
+  expect side_tips("a 124, b 106", "a 16 ->\nb 100 ->") == [(253, 91), (336, 72)]
+}
+
+test "growth starts again from a tip that's just 5 from a side, or from another branch's end" {
+  expect tips_of("start -> a 78\na 240 ->") == [(475, 50), (475, 240)]
+  expect tips_of("start -> a 0\na 100 -> b 90 51%\nb 10 ->")
+    == [(240, 100), (245, 100), (240, 200), (245, 200), (240, 240)]
 }
 
 test "a branch strays by up to the wobble, to either side" {
