@@ -145,6 +145,17 @@ test "a slanting branch may pass exactly 5 from the end of one from the same poi
   expect side_tips("a 124, b 106", "a 16 ->\nb 100 ->") == [(253, 91), (336, 72)]
 }
 
+// Says whether a branch is grown that turns back from a twig, and runs on past the twig's stem.
+fn turns_back(twig_turn: Turn, turn: Turn) -> Bool {
+  side_tips("a {twig_turn}", "a 30 -> b {turn}\nb 80 ->").any(tip => tip.0 < 240)
+}
+
+test "a branch isn't grown if it would double back over its parent" {
+  expect not turns_back(each(60..70), 180)
+}
+
+test "a branch may turn back beside its parent" { expect turns_back(61, -176) }
+
 test "growth starts again from a tip that's just 5 from a side, or from another branch's end" {
   expect tips_of("start -> a 78\na 240 ->") == [(475, 50), (475, 240)]
   expect tips_of("start -> a 0\na 100 -> b 90 51%\nb 10 ->")
