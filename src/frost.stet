@@ -44,13 +44,15 @@ spec fn fits_in(splits: [Split], at: Int) -> Bool {
     }
 }
 
-// Says that a split can be seen, and hides no other. It ends at least 5 from each side, and passes
-// at least 5 from the end of each older one that springs from the same point.
+// Says that a split isn't lost in the frame, and hides none that it's joined to. It ends at least 5
+// from each side. It passes at least 5 from the end of each older one that springs from the same
+// point, and at least 2 from where its parent starts.
 spec fn stands_clear(splits: [Split], at: Int) -> Bool {
   branch = splits[at].branch
   5 <= branch.to.x <= seal.width - 5 and every earlier in 0..at {
     older = splits[earlier].branch
-    if older.from == branch.from { not branch.passes_closer_than(5, older.to) }
+    (if older.from == branch.from { not branch.passes_closer_than(5, older.to) })
+      and (if older.to == branch.from { not branch.passes_closer_than(2, older.from) })
   }
 }
 

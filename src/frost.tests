@@ -29,6 +29,7 @@ fn expect_frost(splits: [Split]) {
     for older in earlier.filter(older => older.is_around(branch, 0)) {
       expect not overlap(older, branch)
       if older.from == branch.from { expect not is_under(older, branch, 5.0) }
+      if older.meets(branch) { expect not is_under(older, branch, 2.0) }
     }
 
     expect at == 0 or splits[at - 1].pascals <= split.pascals
@@ -75,7 +76,8 @@ table Bearing  | turn: Turn {
   nearly_ahead | 2
   right        | 90
   left         | -90
-  aslant       | 65
+  aslant       | 61
+  askew        | -33
   back         | 180
 }
 
