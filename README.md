@@ -52,8 +52,8 @@ Of the record that the window is drawn from (src/drive.stet):
 Of the splits (src/frost.stet):
 - Each springs from the inner edge or from an older one's end, and meets no older one but its parent
   and those that spring from the same point. Telling whether two branches meet is only tested.
-- Each ends at least 5 from both sides, and passes at least 5 from the end of any older one from the
-  same point. Measuring that gap is only tested.
+- Each ends at least 5 from both sides. It passes at least 5 from the end of any older one from the
+  same point, and at least 2 from where its parent starts. Measuring those two gaps is only tested.
 - They come in order of the push that they take. Only the last touches the outer edge, and the
   others stop at least 10 short of it.
 

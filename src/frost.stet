@@ -12,6 +12,10 @@ const pascals_per_unit = 132.0
 // So a seal has room for only so many, however fast the grammar forks.
 const clearance = 5
 
+// A branch that turns right back would pass through its parent's start, but rounding can move it
+// aside by up to 1.5. So it lies along its parent if it passes closer than this.
+const hairpin_gap = 2
+
 // The last of the seal is too thin to hold, so a branch that gets this close tears through it.
 pub const thinnest_seal = 10
 
@@ -101,6 +105,7 @@ fn Tip.branch(self) -> Branch? {
 fn blocks(older: Branch, branch: Branch) -> Bool {
   if not older.is_around(branch, clearance) { return false }
   if older.from == branch.from and branch.passes_closer_than(clearance, older.to) { return true }
+  if older.to == branch.from and branch.passes_closer_than(hairpin_gap, older.from) { return true }
   is_joined = older.from == branch.from or older.to == branch.from
   older.distance_to(branch.to) < F64(clearance) or (older.meets(branch) and not is_joined)
 }
@@ -142,8 +147,8 @@ fn Frost.add_roots(edit self) {
 }
 
 // When every branch has stopped, the air starts again where the seal is narrowest, and heads
-// straight out. Nothing can be in its way there: that point is clear of the sides, and any older
-// branch from it ends at least the clearance away. So the splits reach the outer edge in the end.
+// straight out. Nothing can be in its way there: that point is clear of the sides, and no branch
+// that joins it is shorter than the clearance. So the splits reach the outer edge in the end.
 fn Frost.start_again(edit self) {
   weakest = seal.narrowest(@splits.map(split => split.branch))
   @add_tip(@grammar.roots[0].name, weakest, 0.0, 1.0, @splits.last()?.pascals else 0.0)

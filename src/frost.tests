@@ -154,6 +154,7 @@ fn turns_back(twig_turn: Turn, turn: Turn) -> Bool {
 
 test "a branch isn't grown if it would double back over its parent" {
   expect not turns_back(each(60..70), 180)
+  expect not turns_back(61, -178)
 }
 
 test "a branch may turn back beside its parent" { expect turns_back(61, -176) }
