@@ -157,3 +157,29 @@ test "a branch can't be laid over an older one" with scenarios {
       == "The bag held, with 41% of its seal to spare"
   })
 }
+
+test "an invented road starts from where the bag was packed" with scenarios {
+  with_tool(() => {
+    straight = "start -> a 0\na 24 -> a 0"
+    expect verdict_with(straight, "--packed-at 3300")
+      == "The bag held, with 40% of its seal to spare"
+    bends = story(read_file("w.svg") else panic("no window")).map(panel => panel.0)
+    expect bends.first() == "3,912" and bends.last() == "6,068"
+    expect verdict_with(straight, "--seed 4 --packed-at -400")
+      == "The bag burst at bend 6 of 6, at 2,721 m"
+  })
+}
+
+test "no road is invented for a bag that was packed above 96,800 m" with scenarios {
+  with_tool(() => {
+    expect refusal("--packed-at 96801").contains("--packed-at")
+    expect refusal("--packed-at 100000 --bends 2 -o w.svg").contains("--packed-at")
+    expect read_file("w.svg") is none
+    expect run_command("--packed-at 96800").exit_code == 0
+
+    // Neither of these needs a road to be invented.
+    expect run_command("--packed-at 96801 100000").exit_code == 0
+    expect run_command("--packed-at 96801 --print-grammar")
+      == CommandResult { stdout: Starter.frost.source }
+  })
+}
