@@ -35,6 +35,17 @@ Options is cli.Cli {
 }
 
 fn Options.road(self) -> List<Height> {
+  // Heights that were given are kept. An invented road ends at its highest, from 2,300 to 3,200 m
+  // above where the bag was packed.
+  claim if @heights.is_empty() {
+    summit = result[result.size - 1]
+    result.size == (@bends else 6)
+      and 2_300 <= summit - @packed_at <= 3_200
+      and every height in result { height <= summit }
+  } else {
+    result == @heights
+  }
+
   if @heights.is_empty() { road.invent(@seed, @bends else usual_bend_count) } else { @heights }
 }
 
