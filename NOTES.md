@@ -10,9 +10,6 @@
 - **Must every climb pry farther?** A split opens whole or not at all, so a long one keeps a panel
   waiting. With `start -> a 0` and `a 240 ->`, nothing has grown at 2,000 m. The alternative is to
   let a split open part of the way.
-- **Should the bag be packed where the road starts?** It's packed at sea level unless `--packed-at`
-  says otherwise, and an invented road ignores that option. So nothing grows on a climb from -400 m
-  to 0, or on an invented road with a bag from above 3,200 m.
 
 ## Rules that must always hold
 1. Each panel keeps every branch from the one below.
@@ -28,6 +25,7 @@
    cutting at the outer edge.
 9. No branch lies along another, or along a side of the seal, and every grammar's splits still
    reach the outer edge in the end.
+10. An invented road ends at its highest, from 2,300 to 3,200 m above where the bag was packed.
 
 ## Other rules
 - A new height is one above every earlier bend, and above where the bag was packed.
@@ -45,8 +43,10 @@
 - A branch that gets closer than 10 to the outer edge tears through.
 - If every branch has stopped, the grammar's first root starts again from the narrowest stretch,
   heading straight out.
-- Heights are whole meters within 100,000 of sea level. An invented road has 1 to 10,000 bends, and
-  ends at its highest, between 2,300 and 3,200 m.
+- Heights are whole meters within 100,000 of sea level. An invented road has 1 to 10,000 bends.
+- The bag is packed at sea level unless `--packed-at` says otherwise. That height is added to every
+  bend of an invented road, but not to heights that are given. Above 96,800 m, inventing a road is
+  refused. `--print-grammar` invents none, so it isn't.
 - The seed is 1 unless one is given. It shapes the splits on a given road too.
 - A wrong command line or grammar exits with 2, and a file that can't be read or written with 1.
   `--out` may not name the grammar file.

@@ -63,7 +63,8 @@ Of the drawing, where the proofs stop at which part is drawn, and don't reach th
 - The color chosen for a smaller pane is never cooler. Measuring a pane is only tested.
 
 Of the command:
-- An invented road has the bends that were asked for, and ends at its highest, from 2,300 to 3,200 m.
+- An invented road has the bends that were asked for, and ends at its highest, from 2,300 to 3,200 m
+  above where the bag was packed. Heights that are given are driven as they are.
 - It never reads the clock, or any randomness but the seed's.
 - It writes no file until it has checked that `--out` isn't the grammar file. The check itself is
   only tested.
@@ -85,6 +86,7 @@ And these:
 - Branches follow the grammar, end at least 5 from any older one, have no stretch in common, and
   reach the outer edge in the end. So it's only tested that the program finishes.
 - A branch takes air by its length once shrunk, however the grammar spells that.
+- Every bend of an invented road is raised by the packing height, which is refused above 96,800 m.
 - In a tie, the older branch has the ruby.
 - The same input gives the same window, and the SVG is well formed.
 - Reading grammars and command lines, and that each option reaches the window.

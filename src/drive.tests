@@ -35,7 +35,7 @@ test "a bag that was packed high up can go higher" {
 test "the ending of an invented road is in doubt" {
   var bursts = 0
   for seed in 0..100 {
-    if drive_with(:frost, seed, road.invent(seed, 6)).burst_bend() is not none { bursts += 1 }
+    if drive_with(:frost, seed, road.invent(seed, 6, 0)).burst_bend() is not none { bursts += 1 }
   }
 
   expect 35 <= bursts <= 65
@@ -71,7 +71,7 @@ test "the ending depends on how high the road goes, and not on its bends" (
 
 test "on an ordinary road, every new height pries a little farther" {
   for seed in 0..50 {
-    trip = drive_with(:frost, seed, road.invent(seed, 12))
+    trip = drive_with(:frost, seed, road.invent(seed, 12, 0))
     var highest = 0, count = 0
     for stop in trip.stops {
       expect (stop.branch_count > count) == (stop.height > highest)

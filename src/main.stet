@@ -16,13 +16,15 @@ data Options {
   out: cli.File?,           // where to save the window (standard output if left out)
   seed: Int = 1,            // chooses the invented road and the way the splits fork
   bends: BendCount?,        // how many bends to invent (6 if left out)
-  packed_at: Height = 0,    // the height at which the bag was sealed
+  packed_at: Height = 0,    // where the bag was sealed, which an invented road climbs from
   grammar: Starter?,        // a starter grammar, or else frost
   grammar_file: cli.File?,  // a grammar of your own
   print_grammar: Bool,      // write out the grammar, for you to edit, in place of a window
 }
   where heights.is_empty() or bends is none, "give either heights or --bends, not both",
-    grammar is none or grammar_file is none, "give either --grammar or --grammar-file, not both"
+    grammar is none or grammar_file is none, "give either --grammar or --grammar-file, not both",
+    print_grammar or not heights.is_empty() or packed_at <= road.highest_base,
+    "--packed-at has to be at most 96,800 m for a road to be invented"
 
 Options is cli.Cli {
   heights as "HEIGHT",
@@ -35,6 +37,8 @@ Options is cli.Cli {
 }
 
 fn Options.road(self) -> List<Height> {
+  require not @print_grammar
+
   // Heights that were given are kept. An invented road ends at its highest, from 2,300 to 3,200 m
   // above where the bag was packed.
   claim if @heights.is_empty() {
@@ -46,7 +50,11 @@ fn Options.road(self) -> List<Height> {
     result == @heights
   }
 
-  if @heights.is_empty() { road.invent(@seed, @bends else usual_bend_count) } else { @heights }
+  if @heights.is_empty() {
+    road.invent(@seed, @bends else usual_bend_count, @packed_at)
+  } else {
+    @heights
+  }
 }
 
 fn Options.grammar_source(self) -> Text {

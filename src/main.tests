@@ -17,7 +17,8 @@ test "the road is given, or invented" with scenarios {
     expect run_command("-400 5000").stderr == "The bag burst at bend 2 of 2, at 5,000 m.\n"
     expect run_command("--packed-at 5000 5000").stderr
       == "The bag held, with 100% of its seal to spare.\n"
-    expect run_command("--bends 9 --packed-at -9000").stderr.contains("bend 1 of 9")
+    expect story(run_command("--bends 9 --packed-at -9000").stdout)
+      == story_of(Starter.frost.source, 1, -9_000, road.invent(1, 9, -9_000))
     expect run_command("").stdout.count("class='panel'") == 6
   })
 }
@@ -51,9 +52,10 @@ fn story_of(
 test "the window is of the road, seed, grammar and packing height that were asked for"
     with scenarios {
   with_tool(() => {
-    expect story(run_command("").stdout) == story_of(Starter.frost.source, 1, 0, road.invent(1, 6))
+    expect story(run_command("").stdout)
+      == story_of(Starter.frost.source, 1, 0, road.invent(1, 6, 0))
     expect story(run_command("-g coral -s 9 -b 3").stdout)
-      == story_of(Starter.coral.source, 9, 0, road.invent(9, 3))
+      == story_of(Starter.coral.source, 9, 0, road.invent(9, 3, 0))
 
     mine = "start -> a 10\nwobble 20\na 30 -> a 30, a -30"
     write_file("mine.txt", mine)

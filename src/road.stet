@@ -10,6 +10,10 @@ pub type Height = Int
 
 pub type BendCount = Int where 1 <= it <= 10_000, "has to be from 1 to 10,000"
 
+// An invented road climbs up to 3,200 m, and has to stay below the edge of space.
+pub const highest_base = edge_of_space - 3_200
+pub type Base = Height where it <= highest_base
+
 const sea_level_pascals = 101_325.0
 
 // The air thins by a factor of e over this many meters.
@@ -32,14 +36,14 @@ pub spec fn air_thins() -> Bool {
 pub fn pressure_label(height: Height) -> Text { "{(pressure(height) / 100.0).to_fixed(0)} hPa" }
 
 // Invents a road that climbs from the foothills to a pass, with a dip now and then. The pass is
-// about as high as a bag can stand, so that the ending is in doubt.
-pub fn invent(seed: Int, bend_count: BendCount) -> List<Height> {
-  claim result.size == bend_count and 2_300 <= result[bend_count - 1] <= 3_200
+// about as high above `base` as a bag that was packed there can stand, so the ending is in doubt.
+pub fn invent(seed: Int, bend_count: BendCount, base: Base) -> List<Height> {
+  claim result.size == bend_count and 2_300 <= result[bend_count - 1] - base <= 3_200
   claim every height in result { height <= result[bend_count - 1] }
 
   var rng = random.new(seed), heights = List<Height>()
-  foot = rng.between(350, 700)
-  pass = rng.between(2_300, 3_200)
+  foot = base + rng.between(350, 700)
+  pass = base + rng.between(2_300, 3_200)
   for bend in 0..bend_count - 1 {
     leeway = min((pass - foot) / (bend_count - 1) / 4, 150)
     on_slope = foot + (pass - foot) * bend / (bend_count - 1)

@@ -136,7 +136,7 @@ fn origin_y(part: Str) -> F64 {
 }
 
 test "the rose, the panels and the plaques are all on the page, and none covers another" {
-  svg = svg_of(drive_with(:frost, 1, road.invent(1, each(1, 2, 9))))
+  svg = svg_of(drive_with(:frost, 1, road.invent(1, each(1, 2, 9), 0)))
   hub = origin_y(group(svg, "rose"))
 
   // These are each part's top and height, from the top of the window down.

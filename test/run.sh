@@ -17,6 +17,10 @@ expect_svg window.svg
 # The most extreme heights.
 "$PROGRAM" --packed-at -100000 -100000 100000 -o up.svg
 "$PROGRAM" --packed-at 100000 100000 -100000 -o down.svg
+"$PROGRAM" --packed-at -100000 -o lowest.svg
+"$PROGRAM" --packed-at 96800 -o highest.svg
+expect_svg lowest.svg
+expect_svg highest.svg
 expect_svg up.svg
 expect_svg down.svg
 
