@@ -1,15 +1,7 @@
 # Notes
 
 ## Open questions
-- **What do the bends after a burst show?** The spec doesn't say. They keep their panels and their
-  branches, but the air has gone, so nothing more grows and the bag hangs torn.
-- **Is there a ruby once the bag has burst?** The spec says "always", of the seal "still holding".
-  A burst seal holds nothing, so it has a golden breach and no ruby.
-- **Must every panel's air be thinner?** Only on a road that climbs. A road may dip, and there the
-  air thickens and the bag slackens, while the branches stay as they were.
-- **Must every climb pry farther?** A split opens whole or not at all, so a long one keeps a panel
-  waiting. With `start -> a 0` and `a 240 ->`, nothing has grown at 2,000 m. The alternative is to
-  let a split open part of the way.
+None.
 
 ## Rules that must always hold
 1. Each panel keeps every branch from the one below.
@@ -29,6 +21,10 @@
 
 ## Other rules
 - A new height is one above every earlier bend, and above where the bag was packed.
+- On a dip the air thickens and the bag slackens, while the branches stay as they were.
+- Bends after a burst keep their panels, and nothing more grows. The bag hangs torn.
+- A burst seal has a golden breach and no ruby.
+- A split opens whole or not at all, so a long one can keep several panels waiting.
 - A split opens when the pressure is enough for it. A small climb that opens none may open the next
   one up to 350 m early, unless that one would burst the bag. So a climb may show no growth, or
   add side branches without shortening the ruby.

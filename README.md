@@ -13,8 +13,18 @@ or a golden tree of flying chips.
     tmp/main 400 1300 900 2100 2500 -o window.svg    # your own bends, in meters
     tmp/main --packed-at 1600 2400 3700 > window.svg # a bag that wasn't sealed at sea level
 
-Open the file in a browser. The verdict is also printed on standard error. A bag from sea level
-gives way at roughly 2,700 m, depending on the seed and the grammar.
+Open the file in a browser. The verdict is also printed on standard error. An invented road climbs
+from where the bag was packed, which is sea level unless `--packed-at` says otherwise. For a bag
+from above 96,800 m, you have to give the heights yourself.
+
+A bag from sea level typically bursts at these heights. Most seeds are within 400 m of them.
+
+| Starter     | Bursts at |
+|-------------|-----------|
+| `frost`     | 2,650 m   |
+| `fern`      | 2,850 m   |
+| `lightning` | 2,800 m   |
+| `coral`     | 2,400 m   |
 
 ## Editing the grammar
 `--grammar` picks a starter: `frost`, `fern`, `lightning` or `coral`. To make your own:
@@ -33,6 +43,10 @@ A grammar looks like this:
 The seal is 480 wide and 240 deep. A length is from 6 to 240, a turn from -180 to 180, and a size
 from 1% to 100%. A rule with nothing after its arrow ends its branch. A branch takes air by its
 length once shrunk, so 240 at 10% takes as much as 24.
+
+A split opens whole or not at all, so a long one can keep several panels waiting. With
+`start -> a 0` and `a 240 ->`, nothing has grown at 2,000 m. Use short branches if you want every
+climb to show.
 
 ## What's proved
 These hold for every road, seed, grammar and packing height, whenever the program finishes.
@@ -87,6 +101,7 @@ And these:
   reach the outer edge in the end. So it's only tested that the program finishes.
 - A branch takes air by its length once shrunk, however the grammar spells that.
 - Every bend of an invented road is raised by the packing height, which is refused above 96,800 m.
+- Each starter typically bursts at the height given above.
 - In a tie, the older branch has the ruby.
 - The same input gives the same window, and the SVG is well formed.
 - Reading grammars and command lines, and that each option reaches the window.

@@ -41,6 +41,28 @@ test "the ending of an invented road is in doubt" {
   expect 35 <= bursts <= 65
 }
 
+// README.md gives these heights.
+test "each starter bursts around its typical height" {
+  typical: [(Starter, Height)] = [
+    (:frost, 2_650),
+    (:fern, 2_850),
+    (:lightning, 2_800),
+    (:coral, 2_400),
+  ]
+  for (starter, height) in typical {
+    heights = [-400, -50, 50, 400].map(step => Height(height + step))
+    bends = List.filled_by(400, seed => drive_with(starter, seed, heights).burst_bend() else 4)
+    expect bends.count(bend => bend <= 1) < 200 < bends.count(bend => bend <= 2)
+    expect bends.count(bend => 1 <= bend <= 3) > 280
+  }
+}
+
+test "a long split keeps several panels waiting" {
+  splits = frost.grow(grammar.parse("start -> a 0\na 240 ->"), 1)
+  expect along(0, [500, 1_000, 2_000, 9_000], splits).stops.map(stop => Int(stop.branch_count))
+    == [0, 0, 0, 1]
+}
+
 test "the verdict names the bend, or what's left of the seal" {
   expect drive_with(:frost, 1, [0]).verdict() == "The bag held, with 100% of its seal to spare"
   expect drive_with(:frost, 1, [10, 5_000, 20]).verdict()
