@@ -78,7 +78,8 @@ Of the drawing, where the proofs stop at which part is drawn, and don't reach th
 
 Of the command:
 - An invented road has the bends that were asked for, and ends at its highest, from 2,300 to 3,200 m
-  above where the bag was packed. Heights that are given are driven as they are.
+  above where the bag was packed. Heights that are given are kept as they are. That this road is
+  the one in the window is only tested.
 - It never reads the clock, or any randomness but the seed's.
 - It writes no file until it has checked that `--out` isn't the grammar file. The check itself is
   only tested.
