@@ -1,7 +1,11 @@
 # Notes
 
 ## Open questions
-None.
+- "Files saved on Windows work" is taken to mean CR LF, and UTF-8 or UTF-16 with a byte-order mark.
+  Should an old code page such as Windows-1252 work too? A file doesn't say which one it's in, so a
+  bend's line that isn't UTF-8 is refused, rather than shown under a guessed name.
+- By the ticket's rules, `2 758 m` is a bend at 2 m that's named "758 m", and `9049 FT` is one at
+  9,049 m that's named "FT". Should such names be refused? They're accepted.
 
 ## Rules that must always hold
 1. Each panel keeps every branch from the one below.
@@ -18,15 +22,20 @@ None.
 9. No branch lies along another, or along a side of the seal, and every grammar's splits still
    reach the outer edge in the end.
 10. An invented road ends at its highest, from 2,300 to 3,200 m above where the bag was packed.
+11. Whether and where the bag bursts never depends on which bends get panels, and the summit and the
+    burst always have one.
+12. A panel has every split that's due at the highest point so far, whether or not that point has a
+    panel.
 
 ## Other rules
 - A new height is one above every earlier bend, and above where the bag was packed.
 - On a dip the air thickens and the bag slackens, while the branches stay as they were.
-- Bends after a burst keep their panels, and nothing more grows. The bag hangs torn.
+- Bends after a burst may still have panels, and nothing more grows. The bag hangs torn.
 - A burst seal has a golden breach and no ruby.
 - A split opens whole or not at all, so a long one can keep several panels waiting.
-- A split opens when the pressure is enough for it. A small climb that opens none may open the next
-  one up to 350 m early, unless that one would burst the bag. So a climb may show no growth, or
+- A split opens when the pressure is enough for it, at any bend. A new height that has a panel may
+  open the next one up to 350 m early, if none has opened since the panel below (or since the start,
+  for the lowest panel), and unless that one would burst the bag. So a climb may show no growth, or
   add side branches without shortening the ruby.
 - If two branches tie for the narrowest stretch, the older one has the ruby. With no branches, the
   ruby spans the middle of the seal. Near a side of the seal, it's cut off there.
@@ -43,8 +52,18 @@ None.
 - The bag is packed at sea level unless `--packed-at` says otherwise. That height is added to every
   bend of an invented road, but not to heights that are given. Above 96,800 m, inventing a road is
   refused. `--print-grammar` invents none, so it isn't.
+- In a road file, spaces or tabs set a name off from its height or unit, and any line may be
+  indented. A decimal point needs digits on both sides. A height is rounded exactly, once, and the
+  limit of 100,000 m applies to the result.
+- A name's 40 characters are Unicode code points. Line separators and marks that change the
+  direction of text count as control characters.
+- `--print-grammar` doesn't read the road file.
+- The car's place on its mountain goes by the whole road, including bends that have no panel.
+- The ridge spaces the bends evenly, and stretches the road's heights to fill its light. A road that
+  varies by less than 100 m is stretched no more than one that varies by 100 m.
+- Lettering shrinks only in a window that has the ridge, so that other windows stay as they were.
 - The seed is 1 unless one is given. It shapes the splits on a given road too.
-- A wrong command line or grammar exits with 2, and a file that can't be read or written with 1.
-  `--out` may not name the grammar file.
+- A wrong command line, grammar or road file exits with 2, and a file that can't be read or written
+  with 1. `--out` may not name the grammar file or the road file. A refusal writes nothing.
 - `--out` is replaced whole or not at all. A run that's killed while it saves leaves a hidden
   temporary file beside it.
