@@ -1,10 +1,10 @@
 // What becomes of the seal, bend by bend. The window shows just what's decided here.
 import ./frost { Split }
-import ./road { Height }
+import ./road { Bend, Height }
 import ./seal { Branch, Point, is_narrowest, touches_outer_edge }
 
 // The seal at one bend. It has the first `branch_count` of the drive's branches.
-pub data Stop { height: Height, branch_count: Size, narrowest: Point }
+pub data Stop { height: Height, name: Text?, branch_count: Size, narrowest: Point }
 
 pub fn Stop.has_burst(self) -> Bool { @narrowest.y == seal.depth }
 
@@ -28,15 +28,17 @@ pub fn Drive.climbed(self, bend: Size) -> F64 {
 
 pub fn Drive.verdict(self) -> Text {
   if @burst_bend() is some(bend) {
-    "The bag burst at bend {bend + 1} of {@stops.size}, at {@stops[bend].height.with_commas()} m"
+    place = @stops[bend].name else "bend {bend + 1} of {@stops.size}"
+    "The bag burst at {place}, at {@stops[bend].height.with_commas()} m"
   } else {
     left = seal.depth - seal.narrowest(@branches).y
     "The bag held, with {left * 100 / seal.depth}% of its seal to spare"
   }
 }
 
-spec fn is_new_height(packed_at: Int, heights: [Height], bend: Int) -> Bool {
-  heights[bend] > packed_at and every earlier in 0..bend { heights[bend] > heights[earlier] }
+spec fn is_new_height(packed_at: Int, bends: [Bend], bend: Int) -> Bool {
+  bends[bend].height > packed_at
+    and every earlier in 0..bend { bends[bend].height > bends[earlier].height }
 }
 
 spec fn count_below(stops: [Stop], bend: Int) -> Int {
@@ -68,23 +70,23 @@ spec fn is_pried(
 // Branches grow only at a new height with the bag still whole, and there by just the right amount.
 spec fn grows_as_it_should(
   packed_at: Height,
-  heights: [Height],
+  bends: [Bend],
   splits: [Split],
   stops: [Stop],
   bend: Int,
 ) -> Bool {
   (before, after) = (count_below(stops, bend), stops[bend].branch_count)
   was_whole = bend == 0 or not stops[bend - 1].has_burst()
-  if was_whole and is_new_height(packed_at, heights, bend) {
-    is_pried(splits, before, after, packed_at, heights[bend])
+  if was_whole and is_new_height(packed_at, bends, bend) {
+    is_pried(splits, before, after, packed_at, bends[bend].height)
   } else {
     after == before
   }
 }
 
-spec fn is_too_high(packed_at: Height, heights: [Height], splits: [Split], bend: Int) -> Bool {
-  is_new_height(packed_at, heights, bend)
-    and is_due(splits[splits.size - 1], packed_at, heights[bend])
+spec fn is_too_high(packed_at: Height, bends: [Bend], splits: [Split], bend: Int) -> Bool {
+  is_new_height(packed_at, bends, bend)
+    and is_due(splits[splits.size - 1], packed_at, bends[bend].height)
 }
 
 // Returns how much harder the air inside pushes than the air outside, in pascals.
@@ -111,13 +113,16 @@ fn pry(splits: [Split], open: Size, packed_at: Height, height: Height) -> Size {
 }
 
 // Carries a bag that was packed at one height along a road. `splits` come from `frost.grow`.
-pub fn along(packed_at: Height, heights: [Height], splits: [Split]) -> Drive {
+pub fn along(packed_at: Height, bends: [Bend], splits: [Split]) -> Drive {
   proved require frost.ends_in_a_breach(splits)
 
   // There's a panel for each bend, and the last has all of the drive's branches.
-  claim result.stops.size == heights.size
-  claim every bend, stop in result.stops { stop.height == heights[bend] }
-  claim result.branches.size == count_below(result.stops, heights.size)
+  claim result.stops.size == bends.size
+  claim every bend, stop in result.stops {
+    stop.height == bends[bend].height and stop.name == bends[bend].name
+  }
+
+  claim result.branches.size == count_below(result.stops, bends.size)
 
   // The drive is of this bag and this seal.
   claim result.packed_at == packed_at and result.branches.size <= splits.size
@@ -129,8 +134,8 @@ pub fn along(packed_at: Height, heights: [Height], splits: [Split]) -> Drive {
   }
 
   // Branches grow only when the road reaches a new height.
-  claim every bend in 0..heights.size {
-    grows_as_it_should(packed_at, heights, splits, result.stops, bend)
+  claim every bend in 0..bends.size {
+    grows_as_it_should(packed_at, bends, splits, result.stops, bend)
   }
 
   // The ruby is at the narrowest stretch, and the bag has burst exactly if a branch is through.
@@ -147,36 +152,38 @@ pub fn along(packed_at: Height, heights: [Height], splits: [Split]) -> Drive {
 
   // The bag bursts exactly if a new height is enough for the last split, whatever opened early.
   claim (result.burst_bend() is not none)
-    == any bend in 0..heights.size { is_too_high(packed_at, heights, splits, bend) }
+    == any bend in 0..bends.size { is_too_high(packed_at, bends, splits, bend) }
 
   // A burst bag never mends, and a bag that's never carried above where it was packed is unharmed.
-  claim every bend in 1..heights.size {
+  claim every bend in 1..bends.size {
     if result.stops[bend - 1].has_burst() { result.stops[bend].has_burst() }
   }
 
-  claim if heights.all(height => height <= packed_at) { result.branches.is_empty() }
+  claim if bends.all(bend => bend.height <= packed_at) { result.branches.is_empty() }
 
   branches = splits.map(split => split.branch)
   var stops = List<Stop>(), highest = packed_at, open: Size = 0
   var narrowest = seal.narrowest([])
-  for bend, height in heights {
+  for bend, place in bends {
     invariant stops.size == bend and open == count_below(stops, bend) and open <= branches.size
-    invariant highest >= packed_at and every earlier in 0..bend { heights[earlier] <= highest }
-    invariant highest == packed_at or any earlier in 0..bend { heights[earlier] == highest }
+    invariant highest >= packed_at and every earlier in 0..bend { bends[earlier].height <= highest }
+    invariant highest == packed_at or any earlier in 0..bend { bends[earlier].height == highest }
     invariant if bend == 0 { narrowest.y == 0 } else { narrowest == stops[bend - 1].narrowest }
     invariant every stop in stops {
       stop.branch_count <= open and is_narrowest(stop.narrowest, branches[..stop.branch_count])
     }
 
     invariant every earlier in 0..bend {
-      grows_as_it_should(packed_at, heights, splits, stops, earlier)
+      grows_as_it_should(packed_at, bends, splits, stops, earlier)
     }
 
     invariant (narrowest.y == seal.depth)
-      == any earlier in 0..bend { is_too_high(packed_at, heights, splits, earlier) }
+      == any earlier in 0..bend { is_too_high(packed_at, bends, splits, earlier) }
+
+    height = place.height
 
     // Comparing with the highest so far is the same as comparing with every earlier bend.
-    prove (height > highest) == is_new_height(packed_at, heights, bend)
+    prove (height > highest) == is_new_height(packed_at, bends, bend)
     if height > highest {
       highest = height
       if narrowest.y < seal.depth {
@@ -185,41 +192,45 @@ pub fn along(packed_at: Height, heights: [Height], splits: [Split]) -> Drive {
       }
     }
 
-    stops.push(Stop { height, branch_count: open, narrowest })
+    stops.push(Stop { height, name: place.name, branch_count: open, narrowest })
   }
 
   Drive { packed_at, branches: branches[..open], stops }
 }
 
 // Returns the first bend that's as high as any.
-spec fn summit_of(heights: [Height]) -> Int {
-  require heights.size > 0
-  claim 0 <= result < heights.size
-  claim every height in heights { height <= heights[result] }
-  claim every earlier in 0..result { heights[earlier] < heights[result] }
+spec fn summit_of(bends: [Bend]) -> Int {
+  require bends.size > 0
+  claim 0 <= result < bends.size
+  claim every bend in bends { bend.height <= bends[result].height }
+  claim every earlier in 0..result { bends[earlier].height < bends[result].height }
 
-  last = heights.size - 1
+  last = bends.size - 1
   if last == 0 { return 0 }
-  so_far = summit_of(heights[..last])
-  if heights[last] > heights[so_far] { last } else { so_far }
+  so_far = summit_of(bends[..last])
+  if bends[last].height > bends[so_far].height { last } else { so_far }
 }
 
 // Whether the bag holds depends on how high the road goes, and not on its bends. Every road ends as
 // it would if it went straight to its summit.
 pub proof fn only_the_summit_matters(
   packed_at: Height,
-  heights: [Height],
-  summit: Height,
+  bends: [Bend],
+  summit: Bend,
   splits: [Split],
 ) {
   require frost.ends_in_a_breach(splits) and road.air_thins()
-  require heights.has(summit) and every height in heights { height <= summit }
+  require (any bend in bends { bend.height == summit.height })
+    and every bend in bends { bend.height <= summit.height }
 
-  claim (along(packed_at, heights, splits).burst_bend() is none)
+  claim (along(packed_at, bends, splits).burst_bend() is none)
     == (along(packed_at, [summit], splits).burst_bend() is none)
 
-  top = summit_of(heights)
-  prove heights[top] == summit
-  prove every height in heights { push(packed_at, height) <= push(packed_at, summit) }
-  prove is_too_high(packed_at, heights, splits, top) == is_too_high(packed_at, [summit], splits, 0)
+  top = summit_of(bends)
+  prove bends[top].height == summit.height
+  prove every bend in bends {
+    push(packed_at, bend.height) <= push(packed_at, summit.height)
+  }
+
+  prove is_too_high(packed_at, bends, splits, top) == is_too_high(packed_at, [summit], splits, 0)
 }

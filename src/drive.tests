@@ -1,8 +1,8 @@
 import ./grammar { Starter }
-import ./samples { Factory, OwnGrammar }
+import ./samples { Factory, OwnGrammar, drive_along }
 
 fn drive_with(starter: Starter, seed: Int, heights: [Height]) -> Drive {
-  along(0, heights, frost.grow(starter.grammar(), seed))
+  drive_along(0, heights, frost.grow(starter.grammar(), seed))
 }
 
 fn counts(heights: [Height]) -> List<Int> {
@@ -28,8 +28,8 @@ test "a hill never bursts the bag, and Everest always does" (starter: Starter, s
 
 test "a bag that was packed high up can go higher" {
   splits = frost.grow(Starter.frost.grammar(), 1)
-  expect along(0, [3_800], splits).burst_bend() == 0
-  expect along(2_000, [3_800], splits).burst_bend() is none
+  expect drive_along(0, [3_800], splits).burst_bend() == 0
+  expect drive_along(2_000, [3_800], splits).burst_bend() is none
 }
 
 test "the ending of an invented road is in doubt" {
@@ -59,7 +59,8 @@ test "each starter bursts around its typical height" {
 
 test "a long split keeps several panels waiting" {
   splits = frost.grow(grammar.parse("start -> a 0\na 240 ->"), 1)
-  expect along(0, [500, 1_000, 2_000, 9_000], splits).stops.map(stop => Int(stop.branch_count))
+  expect drive_along(0, [500, 1_000, 2_000, 9_000], splits).stops
+      .map(stop => Int(stop.branch_count))
     == [0, 0, 0, 1]
 }
 
@@ -67,6 +68,15 @@ test "the verdict names the bend, or what's left of the seal" {
   expect drive_with(:frost, 1, [0]).verdict() == "The bag held, with 100% of its seal to spare"
   expect drive_with(:frost, 1, [10, 5_000, 20]).verdict()
     == "The bag burst at bend 2 of 3, at 5,000 m"
+}
+
+test "the verdict gives the name of the bend where the bag burst, if it has one" {
+  splits = frost.grow(Starter.frost.grammar(), 1)
+  town = Bend { height: 913, name: "Prato" }
+  expect along(0, [town, Bend { height: 2_758, name: "Stelvio Pass" }], splits).verdict()
+    == "The bag burst at Stelvio Pass, at 2,758 m"
+  expect along(0, [town, Bend { height: 2_758 }], splits).verdict()
+    == "The bag burst at bend 2 of 2, at 2,758 m"
 }
 
 test "the climb is measured from the lowest point, even on a flat road" {
@@ -87,8 +97,8 @@ test "the ending depends on how high the road goes, and not on its bends" (
   summit: Summit,
 ) {
   splits = frost.grow(starter.grammar(), seed)
-  winding = along(0, List.filled_by(summit + 1, step => Height(step)), splits)
-  expect winding.stops[summit].has_burst() == along(0, [summit], splits).stops[0].has_burst()
+  winding = drive_along(0, List.filled_by(summit + 1, step => Height(step)), splits)
+  expect winding.stops[summit].has_burst() == drive_along(0, [summit], splits).stops[0].has_burst()
 }
 
 test "on an ordinary road, every new height pries a little farther" {
@@ -109,7 +119,7 @@ test "a split opens at most 350 m early, however thin the air is" {
   for seed in 0..20 {
     splits = frost.grow(Starter.frost.grammar(), seed)
     for height in packed_at + 1..packed_at + 1_000 by 50 {
-      count = along(packed_at, [Height(height)], splits).branches.size
+      count = drive_along(packed_at, [Height(height)], splits).branches.size
       due = push(packed_at, Height(height + 350))
       expect splits[..count].all(split => split.pascals <= due)
     }
@@ -133,13 +143,14 @@ test "for any grammar and factory, a meter decides the ending, however the road 
   // Find the greatest height that the bag can be carried straight to.
   heights =
     List.filled_by(road.edge_of_space - factory.height + 1, up => Height(factory.height + up))
-  safe_count =
-    heights.partition_point(height => along(factory.height, [height], splits).burst_bend() is none)
+  safe_count = heights.partition_point(
+    height => drive_along(factory.height, [height], splits).burst_bend() is none
+  )
 
   // Creeping up to it opens as many splits early as any road can.
   creep = heights[..safe_count].last_items(400)
-  expect along(factory.height, creep, splits).burst_bend() is none
+  expect drive_along(factory.height, creep, splits).burst_bend() is none
   if heights.get(safe_count) is some(too_high) {
-    expect along(factory.height, creep + [too_high], splits).burst_bend() == creep.size
+    expect drive_along(factory.height, creep + [too_high], splits).burst_bend() == creep.size
   }
 }

@@ -87,7 +87,7 @@ fn run(options: Options) -> u8 {
   }
 
   splits = frost.grow(grammar.parse(source), options.seed)
-  trip = drive.along(options.packed_at, options.road(), splits)
+  trip = drive.along(options.packed_at, road.unnamed(options.road()), splits)
   io.save_or_print(
     options.out?.path(),
     add => window.draw(trip, options.seed, options.dedication(), add),

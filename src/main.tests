@@ -1,6 +1,7 @@
 // These tests run the real main on a simulated machine.
 import server/scenarios { CommandResult, read_file, run_command, write_file }
 import ./picture
+import ./samples { drive_along }
 import ./shape { Spot }
 
 fn with_tool(scene: fn()) { scenarios.run(main, autostart: false, scene) }
@@ -46,7 +47,7 @@ fn story_of(
   packed_at: Height,
   heights: [Height],
 ) -> List<(Text, List<List<Spot>>)> {
-  story(picture.svg_of(drive.along(packed_at, heights, frost.grow(grammar.parse(source), seed))))
+  story(picture.svg_of(drive_along(packed_at, heights, frost.grow(grammar.parse(source), seed))))
 }
 
 test "the window is of the road, seed, grammar and packing height that were asked for"

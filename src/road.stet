@@ -1,4 +1,4 @@
-// A mountain road, as the heights of its bends, and the air at each height.
+// A mountain road, as its bends, and the air at each height.
 import random
 
 // The model of the air stops here.
@@ -7,6 +7,11 @@ pub const edge_of_space = 100_000
 // Meters above sea level.
 pub type Height = Int
   where -100_000 <= it <= edge_of_space, "has to be within 100,000 m of sea level"
+
+// A bend of a real road may be a place with a name.
+pub data Bend { height: Height, name: Text? = none }
+
+pub fn unnamed(heights: [Height]) -> List<Bend> { heights.map(height => Bend { height }) }
 
 pub type BendCount = Int where 1 <= it <= 10_000, "has to be from 1 to 10,000"
 

@@ -1,4 +1,6 @@
 // Grammars and roads for tests to generate.
+import ./drive { Drive }
+import ./frost { Split }
 import ./grammar { Grammar, Length, Percent, Turn, Wobble }
 import ./road { Height }
 
@@ -51,4 +53,9 @@ pub type Rises = List<Rise> where 1 <= it.size <= 5
 
 pub fn Factory.road(self, rises: [Rise]) -> List<Height> {
   rises.map(rise => Height(@height + rise.meters))
+}
+
+// Drives a road that's given as heights alone.
+pub fn drive_along(packed_at: Height, heights: [Height], splits: [Split]) -> Drive {
+  drive.along(packed_at, road.unnamed(heights), splits)
 }

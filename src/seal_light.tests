@@ -1,11 +1,10 @@
 // These tests read the seal's glass back from the finished window.
-import ./drive
 import ./frost
 import ./glass { Glass }
 import ./grammar { Grammar, Starter }
 import ./picture { Pane }
 import ./road { Height }
-import ./samples { Factory, OwnGrammar, Rises }
+import ./samples { Factory, OwnGrammar, Rises, drive_along }
 
 // The SVG has tenths, so a corner moves by up to 0.071. This allows for a point and for an edge.
 const rounding = 0.15
@@ -124,13 +123,13 @@ fn expect_divided(below: [Pane], above: [Pane], new_branches: [List<Spot>]) {
 }
 
 fn panels_of(grammar: Grammar, seed: Int, packed_at: Height, heights: [Height]) -> List<Text> {
-  trip = drive.along(packed_at, heights, frost.grow(grammar, seed))
+  trip = drive_along(packed_at, heights, frost.grow(grammar, seed))
   picture.groups(picture.svg_of(trip), "panel")
 }
 
 fn expect_leadwork(grammar: Grammar, seed: Int, packed_at: Height, heights: [Height]) {
   var below = picture.seal_panes(panels_of(grammar, seed, 0, [0])[0]), branch_count = 0
-  trip = drive.along(packed_at, heights, frost.grow(grammar, seed))
+  trip = drive_along(packed_at, heights, frost.grow(grammar, seed))
   var light = SealLight()
   for bend, panel in picture.groups(picture.svg_of(trip), "panel") {
     _ = light.draw(trip.stops[bend], trip.branches_at(bend))
@@ -194,7 +193,13 @@ test "all of a light is drawn inside its frame, wherever the branches go" (drawn
   var ends = Set<Point>()
   branches = drawn.filter(branch => ends.add(branch.to))
   var light = SealLight()
-  stop = Stop { height: 0, branch_count: branches.size, narrowest: seal.narrowest(branches) }
+  stop = Stop {
+    height: 0,
+    name: none,
+    branch_count: branches.size,
+    narrowest: seal.narrowest(branches),
+  }
+
   svg = light.draw(stop, branches).svg.text()
   for line in svg.lines().filter(line => line.starts_with("<path")) {
     corners = picture.corners(line)

@@ -69,7 +69,8 @@ fn panel(drive: Drive, bend: Size, edit light: SealLight) -> Sheet {
     spot(inner_width - niche_width, 0.0),
   )
   border.sides(edit sheet, 0.0, inner_width, 0.0, panel_height)
-  words = "Bend {bend + 1}  ·  {stop.height.with_commas()} m  ·  {road.pressure_label(stop.height)}"
+  place = stop.name else "Bend {bend + 1}"
+  words = "{place}  ·  {stop.height.with_commas()} m  ·  {road.pressure_label(stop.height)}"
   sheet.place("sill", inscription(words, sill_height), spot(0.0, seal_light.height + mullion))
   sheet
 }

@@ -3,11 +3,11 @@ import ./frost
 import ./grammar { Grammar, Starter }
 import ./picture { between, corners, group, groups, svg_of }
 import ./road { Height }
-import ./samples { Factory, OwnGrammar, Rises }
+import ./samples { Factory, OwnGrammar, Rises, drive_along }
 import ./shape { Spot }
 
 fn drive_with(starter: Starter, seed: Int, heights: [Height]) -> Drive {
-  drive.along(0, heights, frost.grow(starter.grammar(), seed))
+  drive_along(0, heights, frost.grow(starter.grammar(), seed))
 }
 
 const outer_edge = 40.0
@@ -56,7 +56,7 @@ fn expect_in_plain_view(panel: Str) {
 }
 
 fn expect_rules(grammar: Grammar, seed: Int, packed_at: Height, heights: [Height]) {
-  trip = drive.along(packed_at, heights, frost.grow(grammar, seed))
+  trip = drive_along(packed_at, heights, frost.grow(grammar, seed))
   svg = svg_of(trip)
   panels = groups(svg, "panel")
   expect panels.size == heights.size
@@ -130,6 +130,13 @@ test "the window is read from the bottom" {
   expect tops[0] == tops[1] + 388
 }
 
+test "a name replaces the bend's number on its sill" {
+  bends = [road.Bend { height: 1_000, name: "B&B <Zur Post>" }, road.Bend { height: 3_000 }]
+  sills = groups(svg_of(drive.along(0, bends, frost.grow(Starter.frost.grammar(), 1))), "sill")
+  expect sills[0].contains(">B&amp;B &lt;Zur Post&gt;  ·  1,000 m  ·  897 hPa<")
+  expect sills[1].contains(">Bend 2  ·  3,000 m  ·  703 hPa<")
+}
+
 // Returns how far down its parent a group's origin is.
 fn origin_y(part: Str) -> F64 {
   between(part, "translate(", ")").words().last()?.to_float() else panic("no origin")
@@ -160,7 +167,7 @@ test "the rose, the panels and the plaques are all on the page, and none covers 
 }
 
 fn panels_of(packed_at: Height, heights: [Height]) -> List<Text> {
-  groups(svg_of(drive.along(packed_at, heights, frost.grow(Starter.fern.grammar(), 1))), "panel")
+  groups(svg_of(drive_along(packed_at, heights, frost.grow(Starter.fern.grammar(), 1))), "panel")
 }
 
 // Returns the sky's darkness, as how much red its glass lacks.
