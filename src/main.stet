@@ -4,7 +4,8 @@ import system
 import ./drive
 import ./frost
 import ./grammar { Grammar, Starter }
-import ./road { BendCount, Height }
+import ./road { Bend, BendCount, Height }
+import ./road_file
 import ./window
 
 const program: Literal = "will-the-bag-hold"
@@ -13,6 +14,7 @@ const usual_bend_count = 6
 // Drives a bag of chips up a mountain road, and draws its fate as a stained glass window in SVG.
 data Options {
   heights: List<Height>,    // the height of each bend in meters; with none, the seed invents a road
+  road_file: cli.File?,     // a road with a bend on each line, such as: 9049 ft Stelvio Pass
   out: cli.File?,           // where to save the window (standard output if left out)
   seed: Int = 1,            // chooses the invented road and the way the splits fork
   bends: BendCount?,        // how many bends to invent (6 if left out)
@@ -22,12 +24,18 @@ data Options {
   print_grammar: Bool,      // write out the grammar, for you to edit, in place of a window
 }
   where heights.is_empty() or bends is none, "give either heights or --bends, not both",
+    road_file is none or heights.is_empty(), "give either heights or --road, not both",
+    road_file is none or bends is none, "give either --road or --bends, not both",
     grammar is none or grammar_file is none, "give either --grammar or --grammar-file, not both",
-    print_grammar or not heights.is_empty() or packed_at <= road.highest_base,
+    print_grammar
+      or not heights.is_empty()
+      or road_file is not none
+      or packed_at <= road.highest_base,
     "--packed-at has to be at most 96,800 m for a road to be invented"
 
 Options is cli.Cli {
   heights as "HEIGHT",
+  road_file as "--road FILE",
   out as "-o --out FILE",
   seed as "-s --seed N",
   bends as "-b --bends N",
@@ -37,7 +45,7 @@ Options is cli.Cli {
 }
 
 fn Options.road(self) -> List<Height> {
-  require not @print_grammar
+  require not @print_grammar and @road_file is none
 
   // Heights that were given are kept. An invented road ends at its highest, from 2,300 to 3,200 m
   // above where the bag was packed.
@@ -54,6 +62,16 @@ fn Options.road(self) -> List<Height> {
     road.invent(@seed, @bends else usual_bend_count, @packed_at)
   } else {
     @heights
+  }
+}
+
+fn Options.route(self) -> List<Bend> {
+  require not @print_grammar
+
+  if @road_file is some(file) {
+    road_file.parse(io.read(file.path()))
+  } else {
+    road.unnamed(@road())
   }
 }
 
@@ -75,9 +93,17 @@ fn Options.would_overwrite_grammar(self) -> Bool {
   @out is some(out) and @grammar_file is some(file) and io.is_same_file(out.path(), file.path())
 }
 
+fn Options.would_overwrite_road(self) -> Bool {
+  @out is some(out) and @road_file is some(file) and io.is_same_file(out.path(), file.path())
+}
+
 fn run(options: Options) -> u8 {
   if options.would_overwrite_grammar() {
     return cli.report(cli.invalid(program, "--out would overwrite the grammar file"))
+  }
+
+  if options.would_overwrite_road() {
+    return cli.report(cli.invalid(program, "--out would overwrite the --road file"))
   }
 
   source = options.grammar_source()
@@ -87,7 +113,7 @@ fn run(options: Options) -> u8 {
   }
 
   splits = frost.grow(grammar.parse(source), options.seed)
-  trip = drive.along(options.packed_at, road.unnamed(options.road()), splits)
+  trip = drive.along(options.packed_at, options.route(), splits)
   io.save_or_print(
     options.out?.path(),
     add => window.draw(trip, options.seed, options.dedication(), add),
@@ -100,15 +126,20 @@ fn main() -> u8 {
   claim never uses Clock
   claim never uses Random
 
-  // No file is written, in any way, until --out is known not to be the grammar file.
+  // No file is written, in any way, until --out is known not to be the grammar file or the road
+  // file.
   claim before io.save_or_print(_, _) { Options.would_overwrite_grammar returned false }
-  claim never uses files except [io.save_or_print, io.read_text, io.is_same_file]
+  claim before io.save_or_print(_, _) { Options.would_overwrite_road returned false }
+  claim never uses files except [io.save_or_print, io.read, io.read_text, io.is_same_file]
 
   options = cli.read<Options>(program) catch e { return cli.report(e) }
   run(options) catch e {
     match e {
       grammar.Mistake(mistake) => {
         io.report(2, "{program}: in the grammar, {system.unquoted_line(mistake.message())}")
+      }
+      road_file.Mistake(mistake) => {
+        io.report(2, "{program}: in the road file, {system.unquoted_line(mistake.message())}")
       }
       io.Error(error) => io.report(1, "{program}: {error}")
     }

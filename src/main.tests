@@ -186,3 +186,48 @@ test "no road is invented for a bag that was packed above 96,800 m" with scenari
       == CommandResult { stdout: Starter.frost.source }
   })
 }
+
+test "a road file is driven" with scenarios {
+  with_tool(() => {
+    write_file("r.txt", "913.4 Prato\n1543 Trafoi\n9049 ft Stelvio Pass\n1225 Bormio\n")
+    expect run_command("--road r.txt -o w.svg")
+      == CommandResult { stderr: "The bag burst at Stelvio Pass, at 2,758 m.\n" }
+    svg = read_file("w.svg") else panic("no window")
+    expect story(svg) == story_of(Starter.frost.source, 1, 0, [913, 1_543, 2_758, 1_225])
+    expect picture.group(svg, "verdict").contains(">The bag burst at Stelvio Pass, at 2,758 m<")
+
+    // No road has to be invented, so the bag may come from any height.
+    expect run_command("--road r.txt --packed-at 96801").stderr
+      == "The bag held, with 100% of its seal to spare.\n"
+  })
+}
+
+test "a road file that's wrong, missing or not the only road is refused, and nothing is written"
+    with scenarios {
+  with_tool(() => {
+    write_file("r.txt", "# Stelvio\n913 Prato\n2,758 m Stelvio Pass\n")
+    expect refusal(each("--road r.txt", "--road r.txt -o w.svg"))
+      .starts_with("will-the-bag-hold: in the road file, line 3: expected a height")
+    write_file("r.txt", "# Stelvio\n")
+    expect refusal("--road r.txt -o w.svg")
+      == "will-the-bag-hold: in the road file, there are no bends"
+    write_file("r.txt", "913 Prato\n")
+    expect refusal("--road r.txt 100 -o w.svg").contains("heights or --road")
+    expect refusal("--road r.txt --bends 3 -o w.svg").contains("--road or --bends")
+    expect run_command("--road gone.txt -o w.svg") == CommandResult {
+      exit_code: 1,
+      stderr: "will-the-bag-hold: \"gone.txt\": no such file or folder\n",
+    }
+
+    expect read_file("w.svg") is none
+  })
+}
+
+test "the road file is never overwritten" with scenarios {
+  with_tool(() => {
+    write_file("r.txt", "913 Prato\n")
+    expect refusal("--road r.txt -o ./r.txt").contains("--out")
+    expect refusal("--road r.txt -o r.txt --print-grammar").contains("--out")
+    expect read_file("r.txt") == "913 Prato\n"
+  })
+}

@@ -1,0 +1,110 @@
+// Reads a road file, which has a line such as "9049 ft Stelvio Pass" for each bend.
+import unicode
+import ./road { Bend, Height }
+
+const longest_name = 40
+
+pub table Problem | message: Str {
+  bad_height      | "expected a height such as 913.4 or 9049 ft, and then perhaps a space and a name"
+  out_of_range    | "a height has to be within 100,000 m of sea level"
+  long_name       | "a name can have at most 40 characters"
+  control         | "a name can't have control characters"
+  not_utf8        | "this isn't UTF-8, so save the file as that"
+}
+
+pub type Mistake = on_line(Int, Problem) | no_bends
+
+pub fn Mistake.message(self) -> Text {
+  match self {
+    :on_line(number, problem) => "line {number}: {problem.message}"
+    :no_bends => "there are no bends"
+  }
+}
+
+// Lengths are counted in tenths of a millimeter, since a foot is a whole number of those.
+table Unit | length: Int {
+  m        | 10_000
+  ft       | 3_048
+}
+
+// Returns a number of units in whole meters, with a half rounded up, or none if it's far too large.
+// It multiplies a digit at a time, since a float would round some heights the wrong way.
+fn whole_meters(whole: Str, decimals: Str, unit: Unit) -> Int? {
+  var carry = 0
+  for digit in reverse decimals.bytes { carry = (Int(digit - '0') * unit.length + carry) / 10 }
+  length = try (try whole.parse_digits(10)).checked_mul(unit.length)
+  (try length.checked_add(carry + Unit.m.length / 2)) / Unit.m.length
+}
+
+// Says whether a character sets words apart. A carriage return doesn't, or the height after a stray
+// one would be read as a name.
+fn is_gap(char: Char) -> Bool { char == '\t' or unicode.category(char) is :space_separator }
+
+// Returns the first word, and what follows the gap after it.
+fn first_word(text: Str) -> (Str, Str) {
+  (word, rest) = unicode.split_prefix_where(text, char => not is_gap(char))
+  (word, unicode.trim_where(rest, is_gap))
+}
+
+fn is_digits(text: Str) -> Bool {
+  not text.is_empty() and text.bytes.all(byte => byte.is_digit())
+}
+
+fn parse_height(number: Str, unit: Unit) -> Height {
+  (whole, after_point) = number.trim_prefix("-").cut('.')
+  decimals = after_point else "0"
+  if not is_digits(whole) or not is_digits(decimals) { fail Problem.bad_height }
+  meters = whole_meters(whole, decimals, unit) else fail Problem.out_of_range
+  Height.of(if number.starts_with("-") { -meters } else { meters }) else fail Problem.out_of_range
+}
+
+fn parse_name(text: Str) -> Text? {
+  if text.chars.any(char => char.is_unsafe_to_print()) { fail Problem.control }
+  if text.char_count() > longest_name { fail Problem.long_name }
+  if text.is_empty() { none } else { text }
+}
+
+// Returns the number, the unit and the name. A unit ends the first word, or is all of the second.
+fn split_line(line: Str) -> (Str, Unit, Str) {
+  (first, rest) = first_word(line)
+  for unit in Unit.all {
+    if first.strip_suffix(unit.name) is some(number) { return (number, unit, rest) }
+  }
+
+  (second, name) = first_word(rest)
+  if Unit.from_name(second) is some(unit) { (first, unit, name) } else { (first, :m, rest) }
+}
+
+// Returns none for a blank line or a comment.
+fn parse_line(bytes: [u8]) -> Bend? {
+  line = unicode.trim(bytes.utf8_lossy())
+  if line.is_empty() or line.starts_with("#") { return none }
+  if bytes.utf8() is none { fail Problem.not_utf8 }
+  (number, unit, name) = split_line(line)
+  Bend { height: parse_height(number, unit), name: parse_name(name) }
+}
+
+// Windows may begin a file with a byte-order mark, which says whether it's in UTF-8 or UTF-16.
+fn as_utf8(contents: [u8]) -> List<u8> {
+  mark = contents.le16(0) else 0
+  if (mark == 0xfeff or mark == 0xfffe) and contents.size % 2 == 0 {
+    units = contents[2..].chunks(2)
+      .filter_map(pair => if mark == 0xfeff { pair.le16(0) } else { pair.be16(0) })
+    Text.from_utf16(units).into_bytes()
+  } else {
+    contents.strip_prefix("\u{feff}") else contents
+  }
+}
+
+pub fn parse(contents: [u8]) -> List<Bend> {
+  claim if succeeds { result.size > 0 }
+
+  var bends = List<Bend>()
+  for index, line in as_utf8(contents).lines() {
+    parsed = parse_line(line) catch problem { fail Mistake.on_line(index + 1, problem) }
+    if take parsed is some(bend) { bends.push(bend) }
+  }
+
+  if bends.is_empty() { fail Mistake.no_bends }
+  bends
+}
