@@ -4,13 +4,23 @@ import ./road { Bend, Height }
 import ./seal { Branch, Point, is_narrowest, touches_outer_edge }
 
 // The seal at one bend. It has the first `branch_count` of the drive's branches.
-pub data Stop { height: Height, name: Text?, branch_count: Size, narrowest: Point }
+pub data Stop { height: Height, name: Text?, has_panel: Bool, branch_count: Size, narrowest: Point }
 
 pub fn Stop.has_burst(self) -> Bool { @narrowest.y == seal.depth }
 
 pub data Drive { packed_at: Height, branches: List<Branch>, stops: List<Stop> }
 
 pub fn Drive.branches_at(self, bend: Size) -> [Branch] { @branches[..@stops[bend].branch_count] }
+
+// Returns the bends that have panels, in the road's order.
+pub fn Drive.panel_bends(self) -> List<Size> {
+  var bends = List<Size>()
+  for bend, stop in @stops {
+    if stop.has_panel { bends.push(bend) }
+  }
+
+  bends
+}
 
 // Returns the bend at which the bag burst, counting from 0, or none if it held.
 pub fn Drive.burst_bend(self) -> Int? { @stops.find_where(stop => stop.has_burst()) }
@@ -50,21 +60,30 @@ spec fn is_due(split: Split, packed_at: Height, height: Height) -> Bool {
 }
 
 // Says that a climb to this height takes the open splits from `before` to `after`. It leaves none
-// shut that's due, and opens none that isn't, with one exception. If none is due, it opens the next
-// alone, provided that it's due within 350 m and isn't the last.
+// shut that's due, and opens none that isn't, with one exception. If none is due and it may open
+// one early, it opens the next alone, provided that it's due within 350 m and isn't the last.
 spec fn is_pried(
   splits: [Split],
   before: Int,
   after: Int,
   packed_at: Height,
   height: Height,
+  may_open_early: Bool,
 ) -> Bool {
   if not 0 <= before <= after <= splits.size { return false }
-  opens_early = before < splits.size - 1
+  opens_early = may_open_early
+    and before < splits.size - 1
     and not is_due(splits[before], packed_at, height)
     and is_due(splits[before], packed_at, min(height + 350, 100_000))
   if opens_early { return after == before + 1 }
   every at in before..splits.size { is_due(splits[at], packed_at, height) == (at < after) }
+}
+
+// Says that a panel below this bend shows just so many splits, or that there are none to show.
+spec fn is_shown_below(stops: [Stop], bend: Int, count: Int) -> Bool {
+  count == 0 or any below in 0..bend {
+    stops[below].has_panel and stops[below].branch_count == count
+  }
 }
 
 // Branches grow only at a new height with the bag still whole, and there by just the right amount.
@@ -78,7 +97,8 @@ spec fn grows_as_it_should(
   (before, after) = (count_below(stops, bend), stops[bend].branch_count)
   was_whole = bend == 0 or not stops[bend - 1].has_burst()
   if was_whole and is_new_height(packed_at, bends, bend) {
-    is_pried(splits, before, after, packed_at, bends[bend].height)
+    may_open_early = stops[bend].has_panel and is_shown_below(stops, bend, before)
+    is_pried(splits, before, after, packed_at, bends[bend].height, may_open_early)
   } else {
     after == before
   }
@@ -99,27 +119,37 @@ fn push(packed_at: Height, height: Height) -> F64 {
 const head_start = 350
 
 // Returns how many splits are open once the road has reached a new height.
-fn pry(splits: [Split], open: Size, packed_at: Height, height: Height) -> Size {
+fn pry(
+  splits: [Split],
+  open: Size,
+  packed_at: Height,
+  height: Height,
+  may_open_early: Bool,
+) -> Size {
   require open < splits.size
   proved require frost.ends_in_a_breach(splits)
-  claim is_pried(splits, open, result, packed_at, height)
+  claim is_pried(splits, open, result, packed_at, height, may_open_early)
 
   pascals = push(packed_at, height)
   pascals_soon = push(packed_at, min(height + head_start, road.edge_of_space))
   var count = open
   while count < splits.size and splits[count].pascals <= pascals { count += 1 }
   is_nearly_due = open < splits.size - 1 and splits[open].pascals <= pascals_soon
-  if count == open and is_nearly_due { open + 1 } else { count }
+  if may_open_early and count == open and is_nearly_due { open + 1 } else { count }
 }
 
-// Carries a bag that was packed at one height along a road. `splits` come from `frost.grow`.
-pub fn along(packed_at: Height, bends: [Bend], splits: [Split]) -> Drive {
+// Carries a bag that was packed at one height along a road, past every bend, whether or not it has
+// a panel. `splits` come from `frost.grow`.
+pub fn along(packed_at: Height, bends: [Bend], has_panel: [Bool], splits: [Split]) -> Drive {
+  require has_panel.size == bends.size
   proved require frost.ends_in_a_breach(splits)
 
-  // There's a panel for each bend, and the last has all of the drive's branches.
+  // There's a stop for each bend, and the last has all of the drive's branches.
   claim result.stops.size == bends.size
   claim every bend, stop in result.stops {
-    stop.height == bends[bend].height and stop.name == bends[bend].name
+    stop.height == bends[bend].height
+      and stop.name == bends[bend].name
+      and stop.has_panel == has_panel[bend]
   }
 
   claim result.branches.size == count_below(result.stops, bends.size)
@@ -163,7 +193,7 @@ pub fn along(packed_at: Height, bends: [Bend], splits: [Split]) -> Drive {
 
   branches = splits.map(split => split.branch)
   var stops = List<Stop>(), highest = packed_at, open: Size = 0
-  var narrowest = seal.narrowest([])
+  var narrowest = seal.narrowest([]), open_at_last_panel: Size = 0
   for bend, place in bends {
     invariant stops.size == bend and open == count_below(stops, bend) and open <= branches.size
     invariant highest >= packed_at and every earlier in 0..bend { bends[earlier].height <= highest }
@@ -187,12 +217,20 @@ pub fn along(packed_at: Height, bends: [Bend], splits: [Split]) -> Drive {
     if height > highest {
       highest = height
       if narrowest.y < seal.depth {
-        open = pry(splits, open, packed_at, height)
+        may_open_early = has_panel[bend] and open == open_at_last_panel
+        open = pry(splits, open, packed_at, height, may_open_early)
         narrowest = seal.narrowest(branches[..open])
       }
     }
 
-    stops.push(Stop { height, name: place.name, branch_count: open, narrowest })
+    if has_panel[bend] { open_at_last_panel = open }
+    stops.push(Stop {
+      height,
+      name: place.name,
+      has_panel: has_panel[bend],
+      branch_count: open,
+      narrowest,
+    })
   }
 
   Drive { packed_at, branches: branches[..open], stops }
@@ -216,15 +254,16 @@ spec fn summit_of(bends: [Bend]) -> Int {
 pub proof fn only_the_summit_matters(
   packed_at: Height,
   bends: [Bend],
+  has_panel: [Bool],
   summit: Bend,
   splits: [Split],
 ) {
-  require frost.ends_in_a_breach(splits) and road.air_thins()
+  require frost.ends_in_a_breach(splits) and road.air_thins() and has_panel.size == bends.size
   require (any bend in bends { bend.height == summit.height })
     and every bend in bends { bend.height <= summit.height }
 
-  claim (along(packed_at, bends, splits).burst_bend() is none)
-    == (along(packed_at, [summit], splits).burst_bend() is none)
+  claim (along(packed_at, bends, has_panel, splits).burst_bend() is none)
+    == (along(packed_at, [summit], [true], splits).burst_bend() is none)
 
   top = summit_of(bends)
   prove bends[top].height == summit.height

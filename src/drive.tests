@@ -73,9 +73,10 @@ test "the verdict names the bend, or what's left of the seal" {
 test "the verdict gives the name of the bend where the bag burst, if it has one" {
   splits = frost.grow(Starter.frost.grammar(), 1)
   town = Bend { height: 913, name: "Prato" }
-  expect along(0, [town, Bend { height: 2_758, name: "Stelvio Pass" }], splits).verdict()
+  expect along(0, [town, Bend { height: 2_758, name: "Stelvio Pass" }], [true, true], splits)
+      .verdict()
     == "The bag burst at Stelvio Pass, at 2,758 m"
-  expect along(0, [town, Bend { height: 2_758 }], splits).verdict()
+  expect along(0, [town, Bend { height: 2_758 }], [true, true], splits).verdict()
     == "The bag burst at bend 2 of 2, at 2,758 m"
 }
 
@@ -153,4 +154,31 @@ test "for any grammar and factory, a meter decides the ending, however the road 
   if heights.get(safe_count) is some(too_high) {
     expect drive_along(factory.height, creep + [too_high], splits).burst_bend() == creep.size
   }
+}
+
+// Returns how many splits are open at each bend, if they come due at 1,000, 1,100, 1,200 m and so
+// on. Each bend is a height, and whether it has a panel.
+fn open_counts(bends: [(Height, Bool)]) -> List<Int> {
+  straight = frost.grow(grammar.parse("start -> a 0\na 24 -> a 0"), 1)
+  splits = List.filled_by(straight.size, at => {
+    Split { branch: straight[at].branch, pascals: push(0, Height(1_000 + 100 * at)) }
+  })
+
+  along(0, road.unnamed(bends.map(bend => bend.0)), bends.map(bend => bend.1), splits).stops
+    .map(stop => Int(stop.branch_count))
+}
+
+test "a bend without a panel opens the splits that are due, and never one early" {
+  expect open_counts([(900, false), (999, false), (1_150, false), (1_160, false)]) == [0, 0, 2, 2]
+  expect open_counts([(1_250, false), (500, true)]) == [3, 3]
+}
+
+test "a panel opens a split early only if none has opened since the panel below" {
+  expect open_counts([(900, false), (910, true), (920, false), (930, true)]) == [0, 1, 1, 2]
+  expect open_counts([(1_000, false), (1_010, true), (1_020, true)]) == [1, 1, 2]
+  expect open_counts([(1_000, true), (1_100, false), (1_110, true)]) == [1, 2, 2]
+
+  // A panel in a dip opens nothing, but it's still the panel below the next.
+  expect open_counts([(1_000, false), (900, true), (1_010, true)]) == [1, 1, 2]
+  expect open_counts([(900, false), (800, true), (900, true)]) == [0, 0, 0]
 }

@@ -113,7 +113,8 @@ fn run(options: Options) -> u8 {
   }
 
   splits = frost.grow(grammar.parse(source), options.seed)
-  trip = drive.along(options.packed_at, options.route(), splits)
+  bends = options.route()
+  trip = drive.along(options.packed_at, bends, bends.map(_ => true), splits)
   io.save_or_print(
     options.out?.path(),
     add => window.draw(trip, options.seed, options.dedication(), add),

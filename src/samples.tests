@@ -55,7 +55,7 @@ pub fn Factory.road(self, rises: [Rise]) -> List<Height> {
   rises.map(rise => Height(@height + rise.meters))
 }
 
-// Drives a road that's given as heights alone.
+// Drives a road that's given as heights alone, with a panel for every bend.
 pub fn drive_along(packed_at: Height, heights: [Height], splits: [Split]) -> Drive {
-  drive.along(packed_at, road.unnamed(heights), splits)
+  drive.along(packed_at, road.unnamed(heights), heights.map(_ => true), splits)
 }

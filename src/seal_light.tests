@@ -196,6 +196,7 @@ test "all of a light is drawn inside its frame, wherever the branches go" (drawn
   stop = Stop {
     height: 0,
     name: none,
+    has_panel: true,
     branch_count: branches.size,
     narrowest: seal.narrowest(branches),
   }

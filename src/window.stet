@@ -1,4 +1,5 @@
-// Lays out the whole window: a plaque at the foot, a panel for each bend, and the rose on top.
+// Lays out the whole window: a plaque at the foot, a panel for each chosen bend, and the rose on
+// top.
 import ./bag
 import ./border
 import ./drive { Drive }
@@ -105,7 +106,8 @@ fn head(drive: Drive, seed: Int) -> Sheet {
 
 // Passes the SVG to `add` a panel at a time, from the bottom up, since a long road makes a lot.
 pub fn draw<E>(drive: Drive, seed: Int, dedication: Str, add: fn([u8]) fails E) {
-  foot = head_height + F64(drive.stops.size) * panel_height
+  bends = drive.panel_bends()
+  foot = head_height + F64(bends.size) * panel_height
   height = foot + foot_height
   add("""
     <svg xmlns='http://www.w3.org/2000/svg' width='{width}' height='{height}' viewBox='0 0 {width} {height}'
@@ -134,12 +136,12 @@ pub fn draw<E>(drive: Drive, seed: Int, dedication: Str, add: fn([u8]) fails E) 
   frame.place("head", head(drive, seed), spot(0.0, 0.0))
   add(frame.svg.xml())
   var light = SealLight()
-  for bend in 0..drive.stops.size {
+  for row, bend in bends {
     var sheet = Sheet()
     sheet.place(
       "panel",
       panel(drive, bend, edit light),
-      spot(margin, foot - F64(bend + 1) * panel_height),
+      spot(margin, foot - F64(row + 1) * panel_height),
     )
     add(sheet.svg.xml())
   }

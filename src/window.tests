@@ -132,9 +132,23 @@ test "the window is read from the bottom" {
 
 test "a name replaces the bend's number on its sill" {
   bends = [road.Bend { height: 1_000, name: "B&B <Zur Post>" }, road.Bend { height: 3_000 }]
-  sills = groups(svg_of(drive.along(0, bends, frost.grow(Starter.frost.grammar(), 1))), "sill")
+  sills = groups(
+    svg_of(drive.along(0, bends, [true, true], frost.grow(Starter.frost.grammar(), 1))),
+    "sill",
+  )
   expect sills[0].contains(">B&amp;B &lt;Zur Post&gt;  ·  1,000 m  ·  897 hPa<")
   expect sills[1].contains(">Bend 2  ·  3,000 m  ·  703 hPa<")
+}
+
+test "only the chosen bends are drawn, numbered on the whole road, with all that opened between them" {
+  bends = road.unnamed([500, 2_000, 900, 1_000, 5_000, 0])
+  has_panel = [false, false, true, false, true, false]
+  svg = svg_of(drive.along(0, bends, has_panel, frost.grow(Starter.frost.grammar(), 1)))
+  [dip, summit] = groups(svg, "panel") else panic("there aren't two panels")
+  expect dip.contains(">Bend 3  ·  900 m") and summit.contains(">Bend 5  ·  5,000 m")
+  expect origin_y(dip) == origin_y(summit) + 388.0
+  expect picture.branches(dip) == picture.branches(svg_of(drive_with(:frost, 1, [2_000])))
+  expect group(svg, "verdict").contains(">The bag burst at bend 5 of 6, at 5,000 m<")
 }
 
 // Returns how far down its parent a group's origin is.
