@@ -1,7 +1,7 @@
 import cli
 import io
 import system
-import ./drive
+import ./choice { PanelCount }
 import ./frost
 import ./grammar { Grammar, Starter }
 import ./road { Bend, BendCount, Height }
@@ -10,18 +10,20 @@ import ./window
 
 const program: Literal = "will-the-bag-hold"
 const usual_bend_count = 6
+const usual_panel_count = 8
 
 // Drives a bag of chips up a mountain road, and draws its fate as a stained glass window in SVG.
 data Options {
-  heights: List<Height>,    // the height of each bend in meters; with none, the seed invents a road
-  road_file: cli.File?,     // a road with a bend on each line, such as: 9049 ft Stelvio Pass
-  out: cli.File?,           // where to save the window (standard output if left out)
-  seed: Int = 1,            // chooses the invented road and the way the splits fork
-  bends: BendCount?,        // how many bends to invent (6 if left out)
-  packed_at: Height = 0,    // where the bag was sealed, which an invented road climbs from
-  grammar: Starter?,        // a starter grammar, or else frost
+  heights: List<Height>,  // the height of each bend in meters; with none, the seed invents a road
+  road_file: cli.File?,  // a road with a bend on each line, such as: 9049 ft Stelvio Pass
+  out: cli.File?,  // where to save the window (standard output if left out)
+  seed: Int = 1,  // chooses the invented road and the way the splits fork
+  bends: BendCount?,  // how many bends to invent (6 if left out)
+  panels: PanelCount?,  // the most panels to draw (if left out, 8 for --road, or else one a bend)
+  packed_at: Height = 0,  // where the bag was sealed, which an invented road climbs from
+  grammar: Starter?,  // a starter grammar, or else frost
   grammar_file: cli.File?,  // a grammar of your own
-  print_grammar: Bool,      // write out the grammar, for you to edit, in place of a window
+  print_grammar: Bool,  // write out the grammar, for you to edit, in place of a window
 }
   where heights.is_empty() or bends is none, "give either heights or --bends, not both",
     road_file is none or heights.is_empty(), "give either heights or --road, not both",
@@ -39,6 +41,7 @@ Options is cli.Cli {
   out as "-o --out FILE",
   seed as "-s --seed N",
   bends as "-b --bends N",
+  panels as "--panels N",
   packed_at as "--packed-at HEIGHT",
   grammar as "-g --grammar",
   grammar_file as "-f --grammar-file FILE"
@@ -73,6 +76,11 @@ fn Options.route(self) -> List<Bend> {
   } else {
     road.unnamed(@road())
   }
+}
+
+// Returns none if every bend gets a panel.
+fn Options.most_panels(self) -> PanelCount? {
+  if @road_file is none { @panels } else { @panels else usual_panel_count }
 }
 
 fn Options.grammar_source(self) -> Text {
@@ -113,8 +121,7 @@ fn run(options: Options) -> u8 {
   }
 
   splits = frost.grow(grammar.parse(source), options.seed)
-  bends = options.route()
-  trip = drive.along(options.packed_at, bends, bends.map(_ => true), splits)
+  trip = choice.drive_showing(options.most_panels(), options.packed_at, options.route(), splits)
   io.save_or_print(
     options.out?.path(),
     add => window.draw(trip, options.seed, options.dedication(), add),

@@ -231,3 +231,33 @@ test "the road file is never overwritten" with scenarios {
     expect read_file("r.txt") == "913 Prato\n"
   })
 }
+
+test "a road file gets 8 panels, and any road as many as --panels allows" with scenarios {
+  with_tool(() => {
+    write_file("r.txt", "100\n".repeat(12))
+    cases = [
+      ("--road r.txt", 8),
+      ("--road r.txt --panels 10000", 12),
+      ("--bends 9", 9),
+      ("--bends 9 --panels 2", 2),
+      ("1 2 3 4 --panels 3", 3),
+    ]
+    for (arguments, count) in cases {
+      expect run_command(arguments).stdout.count("class='panel'") == count
+    }
+
+    expect refusal("--panels {each(1, 10_001)}").contains("from 2 to 10,000")
+  })
+}
+
+test "a fine log with few panels wears the seal no more than its ends do" with scenarios {
+  with_tool(() => {
+    straight = "start -> a 0\na 24 -> a 0\n"
+    write_file("r.txt", List.filled_by(100, step => "{10 * (step + 1)}\n").join(""))
+    expect verdict_with(straight, "--road r.txt --panels 2")
+      == "The bag held, with 70% of its seal to spare"
+    expect verdict_with(straight, "10 1000") == "The bag held, with 70% of its seal to spare"
+    expect verdict_with(straight, "--road r.txt --panels 100")
+      == "The bag held, with 50% of its seal to spare"
+  })
+}

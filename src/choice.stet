@@ -1,0 +1,99 @@
+// Chooses the bends that get panels.
+import ./drive { Drive }
+import ./frost { Split }
+import ./road { Bend, Height }
+
+// There's always room for the summit and the burst.
+pub type PanelCount = Int where 2 <= it <= 10_000, "has to be from 2 to 10,000"
+
+// All of one group get panels before any of the next.
+type Group = named | new_height | other
+
+// A bend that has no panel yet. `gap` is how far it was from the nearest chosen height, when that
+// was last measured.
+data Candidate { bend: Size, group: Group, gap: Int }
+
+fn comes_first(a: Candidate, b: Candidate) -> Bool {
+  (Int(a.group), -a.gap, a.bend) < (Int(b.group), -b.gap, b.bend)
+}
+
+// Returns how far a height is from the nearest of some sorted heights.
+fn gap_to(sorted: [Height], height: Height) -> Int {
+  above = sorted.partition_point(each => each < height)
+  neighbors = sorted[max(above - 1, 0)..].first_items(2)
+  (
+    height - (neighbors.min_by(each => (height - each).abs()) else panic("the summit is chosen"))
+  ).abs()
+}
+
+// Returns the first bend that's as high as any.
+fn summit(bends: [Bend]) -> Size {
+  require bends.size > 0
+
+  var top: Size = 0
+  for at, bend in bends {
+    if bend.height > bends[top].height { top = at }
+  }
+
+  top
+}
+
+// Says for each bend whether it gets a panel. `burst` is the bend where the bag bursts.
+fn choose(packed_at: Height, bends: [Bend], burst: Int?, most: PanelCount) -> List<Bool> {
+  var has_panel = List.filled(bends.size, false), chosen = List<Height>()
+  for at in [summit(bends), burst else summit(bends)] {
+    if not has_panel[at] { chosen.push(bends[at].height) }
+    has_panel[at] = true
+  }
+
+  chosen.sort()
+
+  var waiting = Heap<Candidate>(), highest = packed_at
+  for at, bend in bends {
+    is_whole = at < (burst else bends.size)
+    group: Group = if bend.name is not none {
+      :named
+    } else if bend.height > highest and is_whole {
+      :new_height
+    } else {
+      :other
+    }
+
+    highest = max(highest, bend.height)
+    if not has_panel[at] {
+      waiting.push(Candidate { bend: at, group, gap: gap_to(chosen, bend.height) }, comes_first)
+    }
+  }
+
+  // A gap only ever shrinks. So if the first candidate's hasn't, it still comes first, and the
+  // others needn't be measured again.
+  while chosen.size < most {
+    next = waiting.pop(comes_first) else break
+    height = bends[next.bend].height
+    gap = gap_to(chosen, height)
+    if gap < next.gap {
+      waiting.push(Candidate { ..next, gap }, comes_first)
+    } else {
+      has_panel[next.bend] = true
+      chosen.insert(chosen.partition_point(each => each <= height), height)
+    }
+  }
+
+  has_panel
+}
+
+// Drives the whole road, and gives panels to at most so many bends, or with no limit to them all.
+pub fn drive_showing(
+  most: PanelCount?,
+  packed_at: Height,
+  bends: [Bend],
+  splits: [Split],
+) -> Drive {
+  require bends.size > 0
+  proved require frost.ends_in_a_breach(splits)
+
+  // The burst doesn't depend on the panels, so this drive finds it for any choice of them.
+  in_full = drive.along(packed_at, bends, List.filled(bends.size, true), splits)
+  limit = most else return in_full
+  drive.along(packed_at, bends, choose(packed_at, bends, in_full.burst_bend(), limit), splits)
+}
