@@ -46,6 +46,19 @@ pub fn Drive.verdict(self) -> Text {
   }
 }
 
+// Returns a line such as "2758 m Stelvio Pass" for each bend that has a panel.
+pub fn Drive.itinerary(self) -> Text {
+  var lines = ""
+  for stop in @stops {
+    if not stop.has_panel { continue }
+    lines.add(
+      if stop.name is some(name) { "{stop.height} m {name}\n" } else { "{stop.height} m\n" }
+    )
+  }
+
+  lines
+}
+
 spec fn is_new_height(packed_at: Int, bends: [Bend], bend: Int) -> Bool {
   bends[bend].height > packed_at
     and every earlier in 0..bend { bends[bend].height > bends[earlier].height }

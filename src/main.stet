@@ -14,21 +14,23 @@ const usual_panel_count = 8
 
 // Drives a bag of chips up a mountain road, and draws its fate as a stained glass window in SVG.
 data Options {
-  heights: List<Height>,  // the height of each bend in meters; with none, the seed invents a road
-  road_file: cli.File?,  // a road with a bend on each line, such as: 9049 ft Stelvio Pass
-  out: cli.File?,  // where to save the window (standard output if left out)
-  seed: Int = 1,  // chooses the invented road and the way the splits fork
-  bends: BendCount?,  // how many bends to invent (6 if left out)
-  panels: PanelCount?,  // the most panels to draw (if left out, 8 for --road, or else one a bend)
-  packed_at: Height = 0,  // where the bag was sealed, which an invented road climbs from
-  grammar: Starter?,  // a starter grammar, or else frost
+  heights: List<Height>,    // the height of each bend in meters; with none, the seed invents a road
+  road_file: cli.File?,     // a road with a bend on each line, such as: 9049 ft Stelvio Pass
+  out: cli.File?,           // where to save the window (standard output if left out)
+  seed: Int = 1,            // chooses the invented road and the way the splits fork
+  bends: BendCount?,        // how many bends to invent (6 if left out)
+  panels: PanelCount?,      // the most panels to draw (8 for --road, or else one for each bend)
+  packed_at: Height = 0,    // where the bag was sealed, which an invented road climbs from
+  grammar: Starter?,        // a starter grammar, or else frost
   grammar_file: cli.File?,  // a grammar of your own
-  print_grammar: Bool,  // write out the grammar, for you to edit, in place of a window
+  print_grammar: Bool,      // write out the grammar, for you to edit, in place of a window
+  print_road: Bool,         // write out the bends that get panels, in place of a window
 }
   where heights.is_empty() or bends is none, "give either heights or --bends, not both",
     road_file is none or heights.is_empty(), "give either heights or --road, not both",
     road_file is none or bends is none, "give either --road or --bends, not both",
     grammar is none or grammar_file is none, "give either --grammar or --grammar-file, not both",
+    not (print_road and print_grammar), "give either --print-road or --print-grammar, not both",
     print_grammar
       or not heights.is_empty()
       or road_file is not none
@@ -122,10 +124,12 @@ fn run(options: Options) -> u8 {
 
   splits = frost.grow(grammar.parse(source), options.seed)
   trip = choice.drive_showing(options.most_panels(), options.packed_at, options.route(), splits)
-  io.save_or_print(
-    options.out?.path(),
-    add => window.draw(trip, options.seed, options.dedication(), add),
-  )
+  io.save_or_print(options.out?.path(), add => if options.print_road {
+    add(trip.itinerary())
+  } else {
+    window.draw(trip, options.seed, options.dedication(), add)
+  })
+
   io.print_error("{trip.verdict()}.")
   0
 }

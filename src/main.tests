@@ -261,3 +261,51 @@ test "a fine log with few panels wears the seal no more than its ends do" with s
       == "The bag held, with 50% of its seal to spare"
   })
 }
+
+test "--print-road gives a road file's bends in whole meters, with their names" with scenarios {
+  with_tool(() => {
+    write_file(
+      "r.txt",
+      "# Heights from several maps\r\n\r\n-2.5\r\n625ft\r\n913.4   Prato  \r\n1525 Ft Collins\r\n"
+        + "1543.5m B&B <Zur Post>\r\n7178 ft Tornante #22\r\n",
+    )
+    run = run_command("--road r.txt --print-road")
+    expect run.exit_code == 0 and run.stderr.starts_with("The bag held")
+    expect run.stdout
+      == "-3 m\n191 m\n913 m Prato\n1525 m Ft Collins\n1544 m B&B <Zur Post>\n2188 m Tornante #22\n"
+
+    // It's saved where --out says, and it's a road file itself.
+    expect run_command("--road r.txt --print-road -o again.txt")
+      == CommandResult { stderr: run.stderr }
+    expect read_file("again.txt") == run.stdout
+    expect run_command("--road again.txt --print-road") == run
+  })
+}
+
+test "--print-road shows the choice of panels, for any road" with scenarios {
+  with_tool(() => {
+    write_file(
+      "r.txt",
+      "900\n1000\n1300\n1250\n1500\n1750\n1900\n2150\n2400\n2550\n2700\n2758\n1725\n400\n",
+    )
+    expect run_command("--road r.txt --print-road") == CommandResult {
+      stdout: "900 m\n1300 m\n1500 m\n1750 m\n1900 m\n2150 m\n2550 m\n2758 m\n",
+      stderr: "The bag burst at bend 10 of 14, at 2,550 m.\n",
+    }
+
+    write_file("r.txt", "300\n800 Mill\n1400\n1200 Lake\n2000\n1100\n2000\n100 Coast\n")
+    write_file("g.txt", "start -> a 0\na 24 -> a 0\n")
+    expect run_command("--road r.txt --panels 5 --print-road -f g.txt") == CommandResult {
+      stdout: "300 m\n800 m Mill\n1200 m Lake\n2000 m\n100 m Coast\n",
+      stderr: "The bag held, with 30% of its seal to spare.\n",
+    }
+
+    expect run_command("--seed 3 --panels 3 --print-road") == CommandResult {
+      stdout: "527 m\n1483 m\n2877 m\n",
+      stderr: "The bag held, with 19% of its seal to spare.\n",
+    }
+
+    expect run_command("5 -5 5 --print-road").stdout == "5 m\n-5 m\n5 m\n"
+    expect refusal("--print-road --print-grammar").contains("--print-road or --print-grammar")
+  })
+}
