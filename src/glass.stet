@@ -117,3 +117,9 @@ pub fn Sheet.place(edit self, name: Literal, part: Sheet, at: Spot, scale: F64 =
   transform = "translate({at.x.round_to(1)} {at.y.round_to(1)}) scale({scale})"
   @svg.add("<g class='{name}' transform='{transform}'>\n{part.svg}</g>\n")
 }
+
+// Adds another sheet as a named group, cut to an outline. A picture may use each name only once.
+pub fn Sheet.place_inside(edit self, name: Literal, part: Sheet, outline: [Spot]) {
+  @svg.add("<clipPath id='{name}'><path d='{shape.path(outline)}z'/></clipPath>\n")
+  @svg.add("<g class='{name}' clip-path='url(#{name})'>\n{part.svg}</g>\n")
+}

@@ -124,10 +124,11 @@ fn run(options: Options) -> u8 {
 
   splits = frost.grow(grammar.parse(source), options.seed)
   trip = choice.drive_showing(options.most_panels(), options.packed_at, options.route(), splits)
+  has_ridge = options.road_file is not none or trip.stops.any(stop => not stop.has_panel)
   io.save_or_print(options.out?.path(), add => if options.print_road {
     add(trip.itinerary())
   } else {
-    window.draw(trip, options.seed, options.dedication(), add)
+    window.draw(trip, options.seed, options.dedication(), has_ridge, add)
   })
 
   io.print_error("{trip.verdict()}.")

@@ -309,3 +309,15 @@ test "--print-road shows the choice of panels, for any road" with scenarios {
     expect refusal("--print-road --print-grammar").contains("--print-road or --print-grammar")
   })
 }
+
+test "the ridge is drawn for a road file, or if any bend has no panel" with scenarios {
+  with_tool(() => {
+    write_file("r.txt", "913\n")
+    for arguments in ["--road r.txt", "--panels 5", "1 2 3 --panels 2"] {
+      expect run_command(arguments).stdout.count("class='ridge'") == 1
+    }
+
+    expect not run_command("").stdout.contains("class='ridge'")
+    expect run_command("--panels 6") == run_command("")
+  })
+}

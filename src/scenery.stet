@@ -56,6 +56,15 @@ fn peak(edit sheet: Sheet, arch: [Spot], top: Spot, snow: F64) {
   }
 }
 
+pub fn pine(edit sheet: Sheet, foot: Spot) {
+  for tier in [0.0, 9.0] {
+    sheet.pane(
+      [foot - spot(9.0, tier), foot - spot(0.0, tier + 17.0), foot - spot(-9.0, tier)],
+      :pine,
+    )
+  }
+}
+
 // Draws the mountain that the road climbs, from meadow through forest and rock to snow.
 fn mountain(edit sheet: Sheet, arch: [Spot]) {
   slopes = overlap([summit, summit + spot(150.0, 230.0), summit + spot(-150.0, 230.0)], arch)
@@ -78,12 +87,7 @@ fn mountain(edit sheet: Sheet, arch: [Spot]) {
     spot(128.0, 327.0),
     spot(152.0, 326.0),
   ] {
-    for tier in [0.0, 9.0] {
-      sheet.pane(
-        [foot - spot(9.0, tier), foot - spot(0.0, tier + 17.0), foot - spot(-9.0, tier)],
-        :pine,
-      )
-    }
+    pine(edit sheet, foot)
   }
 }
 

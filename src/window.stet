@@ -1,9 +1,10 @@
-// Lays out the whole window: a plaque at the foot, a panel for each chosen bend, and the rose on
-// top.
+// Lays out the whole window: a plaque at the foot, perhaps the road's ridge, a panel for each
+// chosen bend, and the rose on top.
 import ./bag
 import ./border
 import ./drive { Drive }
 import ./glass { Sheet }
+import ./ridge
 import ./road
 import ./rose
 import ./scenery
@@ -20,6 +21,7 @@ const mullion = 12.0
 const sill_height = 34.0
 const panel_height = seal_light.height + sill_height + 2.0 * mullion
 const niche_width = (inner_width - seal_light.width) / 2.0 - mullion
+const ridge_height = ridge.height + mullion
 const head_height = 1_068.0
 const foot_height = 150.0
 
@@ -105,9 +107,10 @@ fn head(drive: Drive, seed: Int) -> Sheet {
 }
 
 // Passes the SVG to `add` a panel at a time, from the bottom up, since a long road makes a lot.
-pub fn draw<E>(drive: Drive, seed: Int, dedication: Str, add: fn([u8]) fails E) {
+pub fn draw<E>(drive: Drive, seed: Int, dedication: Str, has_ridge: Bool, add: fn([u8]) fails E) {
   bends = drive.panel_bends()
-  foot = head_height + F64(bends.size) * panel_height
+  below_panels = head_height + F64(bends.size) * panel_height
+  foot = below_panels + if has_ridge { ridge_height } else { 0.0 }
   height = foot + foot_height
   add("""
     <svg xmlns='http://www.w3.org/2000/svg' width='{width}' height='{height}' viewBox='0 0 {width} {height}'
@@ -133,6 +136,11 @@ pub fn draw<E>(drive: Drive, seed: Int, dedication: Str, add: fn([u8]) fails E) 
     foot,
     foot + title_height + mullion + sill_height,
   )
+  if has_ridge {
+    frame.place("ridge", ridge.draw(drive), spot(margin, below_panels))
+    border.sides(edit frame, margin, width - margin, below_panels, foot)
+  }
+
   frame.place("head", head(drive, seed), spot(0.0, 0.0))
   add(frame.svg.xml())
   var light = SealLight()
@@ -141,7 +149,7 @@ pub fn draw<E>(drive: Drive, seed: Int, dedication: Str, add: fn([u8]) fails E) 
     sheet.place(
       "panel",
       panel(drive, bend, edit light),
-      spot(margin, foot - F64(row + 1) * panel_height),
+      spot(margin, below_panels - F64(row + 1) * panel_height),
     )
     add(sheet.svg.xml())
   }

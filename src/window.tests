@@ -156,8 +156,9 @@ fn origin_y(part: Str) -> F64 {
   between(part, "translate(", ")").words().last()?.to_float() else panic("no origin")
 }
 
-test "the rose, the panels and the plaques are all on the page, and none covers another" {
-  svg = svg_of(drive_with(:frost, 1, road.invent(1, each(1, 2, 9), 0)))
+test "the rose, the panels, the ridge and the plaques are all on the page, and none covers another" {
+  has_ridge = each(false, true)
+  svg = svg_of(drive_with(:frost, 1, road.invent(1, each(1, 2, 9), 0)), has_ridge)
   hub = origin_y(group(svg, "rose"))
 
   // These are each part's top and height, from the top of the window down.
@@ -167,6 +168,7 @@ test "the rose, the panels and the plaques are all on the page, and none covers 
     parts.push((origin_y(panel) + origin_y(group(panel, "sill")), 34.0))
   }
 
+  if has_ridge { parts.push((origin_y(group(svg, "ridge")), 300.0)) }
   parts.push((origin_y(group(svg, "title")), 64.0))
   parts.push((origin_y(group(svg, "dedication")), 34.0))
   var bottom = 0.0
