@@ -103,13 +103,22 @@ pub fn Sheet.outline(edit self, polygon: [Spot], width: F64) {
   @lead(polygon + polygon[..1], width)
 }
 
-// Paints words that are centered on `at`.
-pub fn Sheet.letter(edit self, words: Str, at: Spot, size: F64) {
-  baseline = (at.y + size * 0.34).round_to(1)
-  @svg.add("""
-    <text x='{at.x.round_to(1)}' y='{baseline}' font-size='{size}' fill='{lead_color}' stroke='none'>{words}</text>
+// Paints words that are centered on `at`. A run of spaces shows as one, unless `keeps_spaces`.
+pub fn Sheet.letter(edit self, words: Str, at: Spot, size: F64, keeps_spaces: Bool = false) {
+  (x, y) = (at.x.round_to(1), (at.y + size * 0.34).round_to(1))
+  @svg.add(
+    if keeps_spaces {
+      """
+        <text x='{x}' y='{y}' font-size='{size}' fill='{lead_color}' stroke='none' xml:space='preserve'>{words}</text>
 
-    """)
+        """
+    } else {
+      """
+        <text x='{x}' y='{y}' font-size='{size}' fill='{lead_color}' stroke='none'>{words}</text>
+
+        """
+    }
+  )
 }
 
 // Adds another sheet as a named group, with its origin at `at`.

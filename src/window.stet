@@ -4,6 +4,7 @@ import ./bag
 import ./border
 import ./drive { Drive }
 import ./glass { Sheet }
+import ./lettering
 import ./ridge
 import ./road
 import ./rose
@@ -32,13 +33,22 @@ const arch_radius = 620.0
 const title_height = 64.0
 const verdict_height = 46.0
 
-// Returns a strip of white glass across the window, with words painted on it.
-fn inscription(words: Str, height: F64) -> Sheet {
+// Returns a strip of white glass across the window, with words painted on it. If they `shrink`,
+// it's only as far as they have to. `name` is any name among them, whose spaces have to show as
+// written.
+fn inscription(words: Str, height: F64, shrink: Bool = false, name: Str = "") -> Sheet {
   var sheet = Sheet()
   strip = rectangle(0.0, 0.0, inner_width, height)
   sheet.pane(strip, :pearl)
   sheet.outline(strip, 4.0)
-  sheet.letter(words, shape.middle(strip), (height * 0.62).round())
+  usual = (height * 0.62).round()
+  size = if shrink {
+    lettering.fitted_size(words, usual, inner_width - 2.0 * mullion)
+  } else {
+    usual
+  }
+
+  sheet.letter(words, shape.middle(strip), size, keeps_spaces: name.contains("  "))
   sheet
 }
 
@@ -72,13 +82,14 @@ fn panel(drive: Drive, bend: Size, edit light: SealLight) -> Sheet {
     spot(inner_width - niche_width, 0.0),
   )
   border.sides(edit sheet, 0.0, inner_width, 0.0, panel_height)
-  place = stop.name else "Bend {bend + 1}"
+  place = if stop.name is some(name) { lettering.set_apart(name) } else { "Bend {bend + 1}" }
   words = "{place}  ·  {stop.height.with_commas()} m  ·  {road.pressure_label(stop.height)}"
-  sheet.place("sill", inscription(words, sill_height), spot(0.0, seal_light.height + mullion))
+  sill = inscription(words, sill_height, shrink: true, name: place)
+  sheet.place("sill", sill, spot(0.0, seal_light.height + mullion))
   sheet
 }
 
-fn head(drive: Drive, seed: Int) -> Sheet {
+fn head(drive: Drive, seed: Int, has_ridge: Bool) -> Sheet {
   // The rose tells the truth.
   claim rose.enthroned.calls.size == if drive.burst_bend() is none { 1 } else { 0 }
   claim rose.golden_tree.calls.size == if drive.burst_bend() is none { 0 } else { 1 }
@@ -102,7 +113,11 @@ fn head(drive: Drive, seed: Int) -> Sheet {
 
   flower = if drive.burst_bend() is none { rose.enthroned() } else { rose.golden_tree(seed) }
   sheet.place("rose", flower, spot(width / 2.0, arch_bottom - rose.radius - 4.0))
-  sheet.place("verdict", inscription(drive.verdict(), verdict_height), spot(margin, verdict_top))
+
+  // Only a window with a ridge can have a name or a very long road, and the others never shrink.
+  name = if drive.burst_bend() is some(bend) { drive.stops[bend].name else "" } else { "" }
+  verdict = inscription(drive.verdict(), verdict_height, shrink: has_ridge, name: name)
+  sheet.place("verdict", verdict, spot(margin, verdict_top))
   sheet
 }
 
@@ -141,7 +156,7 @@ pub fn draw<E>(drive: Drive, seed: Int, dedication: Str, has_ridge: Bool, add: f
     border.sides(edit frame, margin, width - margin, below_panels, foot)
   }
 
-  frame.place("head", head(drive, seed), spot(0.0, 0.0))
+  frame.place("head", head(drive, seed, has_ridge), spot(0.0, 0.0))
   add(frame.svg.xml())
   var light = SealLight()
   for row, bend in bends {

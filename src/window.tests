@@ -151,6 +151,37 @@ test "only the chosen bends are drawn, numbered on the whole road, with all that
   expect group(svg, "verdict").contains(">The bag burst at bend 5 of 6, at 5,000 m<")
 }
 
+// Returns the sill and the verdict of a window whose bag bursts at a place with this name.
+fn strips_naming(name: Str) -> List<Text> {
+  bends = [road.Bend { height: 8_849, name }]
+  svg = svg_of(
+    drive.along(0, bends, [true], frost.grow(Starter.frost.grammar(), 1)),
+    has_ridge: true,
+  )
+  [group(svg, "sill"), group(svg, "verdict")]
+}
+
+fn font_size(strip: Str) -> F64 {
+  between(strip, "font-size='", "'").to_float() else panic("no size")
+}
+
+test "lettering shrinks for a long name, and only then" {
+  expect strips_naming("Everest").map(font_size) == [21.0, 29.0]
+
+  // A bold W is 1.13 of its font's size wide, and the rest of each strip more than 9.
+  for strip in strips_naming("W".repeat(40)) {
+    expect strip.contains("W".repeat(40)) and 600.0 < font_size(strip) * (40.0 * 1.13 + 9.0) < 840.0
+  }
+}
+
+test "the spaces in a name show as they were written" {
+  for strip in strips_naming("Far   up") {
+    expect between(strip, " xml:space='preserve'>", "<").contains("Far   up")
+  }
+
+  for strip in strips_naming("Far up") { expect not strip.contains("xml:space") }
+}
+
 // Returns how far down its parent a group's origin is.
 fn origin_y(part: Str) -> F64 {
   between(part, "translate(", ")").words().last()?.to_float() else panic("no origin")
