@@ -41,5 +41,29 @@ for link in soft.txt hard.txt; do
   cmp dense.txt before.txt
 done
 
+# Nor does another name for the road file.
+printf '913.4 B&B <Zur Post>\r\n9049 ft "Stelvio  Pass"\r\n' > road.txt
+cp road.txt before.txt
+ln -s road.txt soft-road.txt
+ln road.txt hard-road.txt
+for link in soft-road.txt hard-road.txt; do
+  status=0
+  "$PROGRAM" --road road.txt -o "$link" 2> /dev/null || status=$?
+  test "$status" = 2
+  cmp road.txt before.txt
+done
+
+"$PROGRAM" --road road.txt -o road.svg
+expect_svg road.svg
+
+# A log of 100,000 bends takes well under a second, even to choose the most panels. The limit leaves
+# room for a slow machine.
+awk 'BEGIN { for (i = 0; i < 100000; i++) printf "%.1f\n", i / 40 + 300 * sin(i / 700) }' > log.txt
+timeout 10 "$PROGRAM" --road log.txt -o log.svg
+expect_svg log.svg
+test "$(grep -c "class='panel'" log.svg)" = 8
+test "$(wc -c < log.svg)" -lt 2000000
+test "$(timeout 10 "$PROGRAM" --road log.txt --panels 10000 --print-road | wc -l)" -eq 10000
+
 # The longest invented road makes most of a gigabyte, so it's counted and not saved.
 test "$("$PROGRAM" --bends 10000 | grep -c "class='panel'")" = 10000
