@@ -29,6 +29,7 @@ fn gap_to(sorted: [Height], height: Height) -> Int {
 // Returns the first bend that's as high as any.
 fn summit(bends: [Bend]) -> Size {
   require bends.size > 0
+  claim result == drive.summit_of(bends)
 
   var top: Size = 0
   for at, bend in bends {
@@ -40,6 +41,9 @@ fn summit(bends: [Bend]) -> Size {
 
 // Says for each bend whether it gets a panel. `burst` is the bend where the bag bursts.
 fn choose(packed_at: Height, bends: [Bend], burst: Int?, most: PanelCount) -> List<Bool> {
+  claim result.size == bends.size and result.count(has_panel => has_panel) <= most
+  claim result[summit(bends)] and if burst is some(at) { result[at] }
+
   var has_panel = List.filled(bends.size, false), chosen = List<Height>()
   for at in [summit(bends), burst else summit(bends)] {
     if not has_panel[at] { chosen.push(bends[at].height) }
@@ -91,6 +95,21 @@ pub fn drive_showing(
 ) -> Drive {
   require bends.size > 0
   proved require frost.ends_in_a_breach(splits)
+
+  // The bag travels the whole road, and bursts just where it would with a panel at every bend.
+  claim result.stops.size == bends.size
+  claim result == drive.along(packed_at, bends, result.stops.map(stop => stop.has_panel), splits)
+  claim result.burst_bend()
+    == drive.along(packed_at, bends, List.filled(bends.size, true), splits).burst_bend()
+
+  // The summit and the burst always have a panel, and the limit is kept.
+  claim result.stops[drive.summit_of(bends)].has_panel
+  claim if result.burst_bend() is some(bend) { result.stops[bend].has_panel }
+  claim if most is some(limit) {
+    result.stops.count(stop => stop.has_panel) <= limit
+  } else {
+    every stop in result.stops { stop.has_panel }
+  }
 
   // The burst doesn't depend on the panels, so this drive finds it for any choice of them.
   in_full = drive.along(packed_at, bends, List.filled(bends.size, true), splits)

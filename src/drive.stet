@@ -122,6 +122,23 @@ spec fn is_too_high(packed_at: Height, bends: [Bend], splits: [Split], bend: Int
     and is_due(splits[splits.size - 1], packed_at, bends[bend].height)
 }
 
+// Says that `count` open splits include all that are due at any new height among the first bends.
+spec fn has_all_due(
+  packed_at: Height,
+  bends: [Bend],
+  splits: [Split],
+  passed: Int,
+  count: Int,
+) -> Bool {
+  every bend in 0..passed {
+    if is_new_height(packed_at, bends, bend) {
+      every at, split in splits {
+        if is_due(split, packed_at, bends[bend].height) { at < count }
+      }
+    }
+  }
+}
+
 // Returns how much harder the air inside pushes than the air outside, in pascals.
 fn push(packed_at: Height, height: Height) -> F64 {
   road.pressure(packed_at) - road.pressure(height)
@@ -197,6 +214,17 @@ pub fn along(packed_at: Height, bends: [Bend], has_panel: [Bool], splits: [Split
   claim (result.burst_bend() is not none)
     == any bend in 0..bends.size { is_too_high(packed_at, bends, splits, bend) }
 
+  // It bursts at the first such height, wherever the panels are.
+  claim every bend, stop in result.stops {
+    stop.has_burst()
+      == any earlier in 0..bend + 1 { is_too_high(packed_at, bends, splits, earlier) }
+  }
+
+  // No bend lacks a split that was due at a new height so far, whether or not that has a panel.
+  claim every bend, stop in result.stops {
+    has_all_due(packed_at, bends, splits, bend + 1, stop.branch_count)
+  }
+
   // A burst bag never mends, and a bag that's never carried above where it was packed is unharmed.
   claim every bend in 1..bends.size {
     if result.stops[bend - 1].has_burst() { result.stops[bend].has_burst() }
@@ -222,6 +250,18 @@ pub fn along(packed_at: Height, bends: [Bend], has_panel: [Bool], splits: [Split
 
     invariant (narrowest.y == seal.depth)
       == any earlier in 0..bend { is_too_high(packed_at, bends, splits, earlier) }
+
+    invariant every at, stop in stops {
+      stop.has_burst()
+        == any earlier in 0..at + 1 { is_too_high(packed_at, bends, splits, earlier) }
+    }
+
+    invariant open_at_last_panel <= open
+      and (open == open_at_last_panel) == is_shown_below(stops, bend, open)
+    invariant has_all_due(packed_at, bends, splits, bend, open)
+    invariant every at, stop in stops {
+      has_all_due(packed_at, bends, splits, at + 1, stop.branch_count)
+    }
 
     height = place.height
 
@@ -250,7 +290,7 @@ pub fn along(packed_at: Height, bends: [Bend], has_panel: [Bool], splits: [Split
 }
 
 // Returns the first bend that's as high as any.
-spec fn summit_of(bends: [Bend]) -> Int {
+pub spec fn summit_of(bends: [Bend]) -> Int {
   require bends.size > 0
   claim 0 <= result < bends.size
   claim every bend in bends { bend.height <= bends[result].height }
@@ -285,4 +325,18 @@ pub proof fn only_the_summit_matters(
   }
 
   prove is_too_high(packed_at, bends, splits, top) == is_too_high(packed_at, [summit], splits, 0)
+}
+
+// Whether and where the bag bursts never depends on which bends get panels.
+pub proof fn panels_never_move_the_burst(
+  packed_at: Height,
+  bends: [Bend],
+  these: [Bool],
+  those: [Bool],
+  splits: [Split],
+) {
+  require frost.ends_in_a_breach(splits) and these.size == bends.size and those.size == bends.size
+
+  claim along(packed_at, bends, these, splits).burst_bend()
+    == along(packed_at, bends, those, splits).burst_bend()
 }
