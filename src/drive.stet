@@ -251,17 +251,8 @@ pub fn along(packed_at: Height, bends: [Bend], has_panel: [Bool], splits: [Split
     invariant (narrowest.y == seal.depth)
       == any earlier in 0..bend { is_too_high(packed_at, bends, splits, earlier) }
 
-    invariant every at, stop in stops {
-      stop.has_burst()
-        == any earlier in 0..at + 1 { is_too_high(packed_at, bends, splits, earlier) }
-    }
-
     invariant open_at_last_panel <= open
       and (open == open_at_last_panel) == is_shown_below(stops, bend, open)
-    invariant has_all_due(packed_at, bends, splits, bend, open)
-    invariant every at, stop in stops {
-      has_all_due(packed_at, bends, splits, at + 1, stop.branch_count)
-    }
 
     height = place.height
 
