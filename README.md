@@ -1,7 +1,7 @@
 # Will the Bag Hold
 
 Drives a bag of potato chips up a mountain road, and draws its fate as a tall stained glass window
-in SVG. Read it from the bottom. Each bend has a panel, with the car on its mountain, the crimped
+in SVG. Read it from the bottom. Each panel is a bend, with the car on its mountain, the crimped
 seal from close up, and the swelling bag. Splits fork through the seal's blue glass, and a ruby
 sliver marks the narrowest stretch that still holds. The rose at the top shows the bag enthroned,
 or a golden tree of flying chips.
@@ -26,6 +26,50 @@ A bag from sea level typically bursts at these heights. Most seeds are within 40
 | `lightning` | 2,800 m   |
 | `coral`     | 2,400 m   |
 
+## Driving a real road
+Put one bend on each line of a file: a height, then perhaps `m` or `ft`, then perhaps a name of up
+to 40 characters. Blank lines and lines that start with `#` are skipped. Here's stelvio.txt:
+
+    # Over the Stelvio, from South Tyrol to Lombardy
+    913.4 Prato
+    1267 m Gomagoi
+    1543 Trafoi
+    1860
+    7178 ft Franzenshöhe
+    2480
+    9049 ft Stelvio Pass
+    2490
+    1980
+    1225 Bormio
+
+Draw it with `tmp/main --road stelvio.txt -o window.svg`. Names appear on the sills and in the
+verdict. A wide light above the title shows the whole road as a ridge, with a jewel at each bend
+that has a panel, and a golden star where the bag burst.
+
+Heights are rounded to whole meters. Write them without commas or spaces, since `2,758` is refused
+and `2 758` is a bend at 2 m that's named "758". Save the file as UTF-8 or UTF-16.
+
+### Which bends get panels
+A road file gets at most 8 panels, and any other road one for each bend. `--panels` sets the most
+for any road, from 2 to 10,000, and the ridge appears whenever a bend is left out. `--print-road`
+shows the choice in place of the window:
+
+    $ tmp/main --road stelvio.txt --panels 5 --print-road
+    913 m Prato
+    1543 m Trafoi
+    2188 m Franzenshöhe
+    2758 m Stelvio Pass
+    1225 m Bormio
+    The bag burst at Stelvio Pass, at 2,758 m.
+
+The summit and the burst always get a panel. Then come named bends, then new heights with the bag
+still whole, and then the rest. Within each group, the next is the bend that's farthest in height
+from any that's been chosen, or the earliest in a tie.
+
+The bag still travels the whole road, so the panels never change whether or where it bursts. They
+can change how much seal is left to spare, since a panel may open one split a little early. A log of
+100,000 bends takes well under a second with 8 panels. Each panel adds about 70 to 90 KB.
+
 ## Editing the grammar
 `--grammar` picks a starter: `frost`, `fern`, `lightning` or `coral`. To make your own:
 
@@ -49,19 +93,28 @@ A split opens whole or not at all, so a long one can keep several panels waiting
 climb to show.
 
 ## What's proved
-These hold for every road, seed, grammar and packing height, whenever the program finishes.
+These hold for every road, seed, grammar, packing height and choice of panels, whenever
+the program finishes.
 
 Of the record that the window is drawn from (src/drive.stet):
-- There's a panel for each bend, and each keeps every branch from the one below.
+- It has every bend, with its height and name, and each keeps every branch from the one before.
 - Branches grow only at a new height, with the bag still whole. There, just the splits open that the
-  air pushes hard enough for. If there are none, the next opens alone, provided that it's due within
-  350 m and isn't the one that bursts the bag. Working out the push is only tested.
+  air pushes hard enough for. If the bend has a panel, and none has opened since the panel below,
+  the next opens alone, provided that it's due within 350 m and isn't the one that bursts the bag.
+  Working out the push is only tested.
+- Each bend has every split that was due at any new height so far, with or without a panel.
+- Whether and where the bag bursts never depends on which bends get panels.
 - The bag has burst exactly when a branch touches the outer edge, and it never mends.
 - A road ends as it would if it went straight to its summit, however many bends it has. This assumes
   that the air thins with height, which a test checks for every meter.
 - No branch is nearer to the outer edge than the point chosen for the ruby, which is a branch's end
   or on the inner edge.
 - A bag that never goes above where it was packed has no branches.
+
+Of the choice of panels (src/choice.stet):
+- The first of the highest bends has a panel, and so does the burst.
+- There are no more panels than the limit, and with no limit every bend has one. Which others are
+  chosen, and that the limit is reached, are only tested.
 
 Of the splits (src/frost.stet):
 - Each springs from the inner edge or from an older one's end, and meets no older one but its parent
@@ -81,8 +134,8 @@ Of the command:
   above where the bag was packed. Heights that are given are kept as they are. That this road is
   the one in the window is only tested.
 - It never reads the clock, or any randomness but the seed's.
-- It writes no file until it has checked that `--out` isn't the grammar file. The check itself is
-  only tested.
+- It writes no file until it has checked that `--out` isn't the grammar file or the road file. The
+  checks themselves are only tested.
 
 ## What's only tested
 These are read back from the finished SVG, for the starters and for generated grammars, with bags
@@ -95,8 +148,13 @@ packed at several heights:
 And these:
 - At a higher bend, the SVG's car is no lower and its sky no lighter. A whole bag is plumper 300 m
   higher up, though a few meters may not show.
-- The rose, the panels and the plaques are on the page and don't overlap, and all that's drawn of a
-  seal stays inside its frame.
+- The rose, the panels, the ridge and the plaques are on the page and don't overlap, and all that's
+  drawn of a seal or the ridge stays inside its frame.
+- Just the chosen bends are drawn, with their names or their numbers on the whole road.
+- The choice of panels matches a slow model that follows the rules above word for word.
+- The ridge passes through every bend of a short road, and keeps a long log's peaks and valleys. It
+  marks each bend that has a panel, the burst alone in gold, and none in ruby.
+- Lettering shrinks for a long name. Its width is an estimate, since the viewer picks the font.
 - A grammar that forks 360 ways grows in 32 MB.
 - Branches follow the grammar, end at least 5 from any older one, have no stretch in common, and
   reach the outer edge in the end. So it's only tested that the program finishes.
@@ -105,6 +163,7 @@ And these:
 - Each starter typically bursts at the height given above.
 - In a tie, the older branch has the ruby.
 - The same input gives the same window, and the SVG is well formed.
-- Reading grammars and command lines, and that each option reaches the window.
+- Heights in a road file are rounded exactly, and a log of 100,000 bends is quick.
+- Reading grammars, road files and command lines, and that each option reaches the window.
 
 Indexes and arithmetic that aren't proved safe are checked as the program runs.

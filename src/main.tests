@@ -321,3 +321,28 @@ test "the ridge is drawn for a road file, or if any bend has no panel" with scen
     expect run_command("--panels 6") == run_command("")
   })
 }
+
+test "the real road in README.md gives what it says" with scenarios {
+  with_tool(() => {
+    write_file(
+      "stelvio.txt",
+      """
+        # Over the Stelvio, from South Tyrol to Lombardy
+        913.4 Prato
+        1267 m Gomagoi
+        1543 Trafoi
+        1860
+        7178 ft Franzenshöhe
+        2480
+        9049 ft Stelvio Pass
+        2490
+        1980
+        1225 Bormio
+        """,
+    )
+    expect run_command("--road stelvio.txt --panels 5 --print-road") == CommandResult {
+      stdout: "913 m Prato\n1543 m Trafoi\n2188 m Franzenshöhe\n2758 m Stelvio Pass\n1225 m Bormio\n",
+      stderr: "The bag burst at Stelvio Pass, at 2,758 m.\n",
+    }
+  })
+}
