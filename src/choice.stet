@@ -21,9 +21,8 @@ fn comes_first(a: Candidate, b: Candidate) -> Bool {
 fn gap_to(sorted: [Height], height: Height) -> Int {
   above = sorted.partition_point(each => each < height)
   neighbors = sorted[max(above - 1, 0)..].first_items(2)
-  (
-    height - (neighbors.min_by(each => (height - each).abs()) else panic("the summit is chosen"))
-  ).abs()
+  nearest = neighbors.min_by(each => (height - each).abs()) else panic("the summit is chosen")
+  (height - nearest).abs()
 }
 
 // Returns the first bend that's as high as any.
