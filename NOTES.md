@@ -1,11 +1,10 @@
 # Notes
 
 ## Open questions
-- "Files saved on Windows work" is taken to mean CR LF, and UTF-8 or UTF-16 with a byte-order mark.
-  Should an old code page such as Windows-1252 work too? A file doesn't say which one it's in, so a
-  bend's line that isn't UTF-8 is refused, rather than shown under a guessed name.
-- By the ticket's rules, `2 758 m` is a bend at 2 m that's named "758 m", and `9049 FT` is one at
-  9,049 m that's named "FT". Should such names be refused? They're accepted.
+- With `--panels 2` or `3`, the summit, the burst and the two ends may not all fit. The limit has to
+  hold, and so does rule 11, so the ends give way. If just one of them fits, it's the last bend, so
+  that the bag is seen to get home. Is that the right end to keep, and should the program say when
+  it leaves one out? It says nothing.
 
 ## Rules that must always hold
 1. Each panel keeps every branch from the one below.
@@ -26,6 +25,10 @@
     burst always have one.
 12. A panel has every split that's due at the highest point so far, whether or not that point has a
     panel.
+13. There are never more panels than `--panels` allows.
+14. The road's first and last bends have panels, as far as rules 11 and 13 leave room.
+15. A road that has a panel at every bend gives the same window whatever the rules for choosing
+    panels are.
 
 ## Other rules
 - A new height is one above every earlier bend, and above where the bag was packed.
@@ -55,6 +58,10 @@
 - In a road file, spaces or tabs set a name off from its height or unit, and any line may be
   indented. A decimal point needs digits on both sides. A height is rounded exactly, once, and the
   limit of 100,000 m applies to the result.
+- A bend's line in an old code page such as Windows-1252 is refused, and a comment in one is skipped.
+- After a height with no unit, a name that looks like more of the height is refused, as README.md
+  lists. Its first word ends at any kind of space, or a tab. That's the mistake that's reported,
+  even if the number is also out of range, or the name is too long or has a control character.
 - A name's 40 characters are Unicode code points. Line separators and marks that change the
   direction of text count as control characters.
 - `--print-grammar` doesn't read the road file.
