@@ -62,9 +62,13 @@ shows the choice in place of the window:
     1225 m Bormio
     The bag burst at Stelvio Pass, at 2,758 m.
 
-The summit and the burst always get a panel. Then come named bends, then new heights with the bag
-still whole, and then the rest. Within each group, the next is the bend that's farthest in height
-from any that's been chosen, or the earliest in a tie.
+The summit and the burst always get a panel. Next come the road's last bend and its first, even if
+they're equally high. So 4 panels or more always show the drive from door to door. With 2 or 3,
+there may be room for only the last bend, or for neither.
+
+Then come named bends, then new heights with the bag still whole, and then the rest. Within each of
+those groups, the next is the bend that's farthest in height from any that's been chosen, including
+the ends, or the earliest in a tie.
 
 The bag still travels the whole road, so the panels never change whether or where it bursts. They
 can change how much seal is left to spare, since a panel may open one split a little early. A log of

@@ -43,10 +43,13 @@ fn choose(packed_at: Height, bends: [Bend], burst: Int?, most: PanelCount) -> Li
   claim result.size == bends.size and result.count(has_panel => has_panel) <= most
   claim result[summit(bends)] and if burst is some(at) { result[at] }
 
+  // Two or three panels may be too few for these, and then the ends give way, the start first.
   var has_panel = List.filled(bends.size, false), chosen = List<Height>()
-  for at in [summit(bends), burst else summit(bends)] {
-    if not has_panel[at] { chosen.push(bends[at].height) }
-    has_panel[at] = true
+  for at in [summit(bends), burst else summit(bends), bends.size - 1, 0] {
+    if not has_panel[at] and chosen.size < most {
+      has_panel[at] = true
+      chosen.push(bends[at].height)
+    }
   }
 
   chosen.sort()

@@ -8,6 +8,10 @@ fn slow_choice(packed_at: Height, bends: [Bend], burst: Int?, most: Int) -> List
   all = List.filled_by(bends.size, at => Int(at))
   var chosen =
     all.filter(at => at == heights.find_where(height => height == heights.max()) or at == burst)
+  for end in [bends.size - 1, 0] {
+    if chosen.size < most { chosen.push_unique(end) }
+  }
+
   groups = [
     all.filter(at => bends[at].name is not none),
     all.filter(at => {
@@ -69,6 +73,16 @@ test "so is the choice from a long, rough log" {
   most = each(8, 60, 300)
   trip = drive_showing(most, 0, bends, frost.grow(Starter.frost.grammar(), 1))
   expect panels_of(trip) == slow_choice(0, bends, trip.burst_bend(), most)
+}
+
+test "four panels are enough to see any drive set out and arrive" (
+  starter: Starter,
+  factory: Factory,
+  entries: Entries,
+) {
+  bends = bends_of(factory, entries)
+  panels = panels_of(drive_showing(4, factory.height, bends, frost.grow(starter.grammar(), 1)))
+  expect panels.first() == 0 and panels.last() == bends.size - 1
 }
 
 test "with room for every bend, the drive is as it is with no limit" (

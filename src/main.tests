@@ -289,7 +289,7 @@ test "--print-road shows the choice of panels, for any road" with scenarios {
       "900\n1000\n1300\n1250\n1500\n1750\n1900\n2150\n2400\n2550\n2700\n2758\n1725\n400\n",
     )
     expect run_command("--road r.txt --print-road") == CommandResult {
-      stdout: "900 m\n1300 m\n1500 m\n1750 m\n1900 m\n2150 m\n2550 m\n2758 m\n",
+      stdout: "900 m\n1300 m\n1500 m\n1750 m\n2150 m\n2550 m\n2758 m\n400 m\n",
       stderr: "The bag burst at bend 10 of 14, at 2,550 m.\n",
     }
 
@@ -307,6 +307,57 @@ test "--print-road shows the choice of panels, for any road" with scenarios {
 
     expect run_command("5 -5 5 --print-road").stdout == "5 m\n-5 m\n5 m\n"
     expect refusal("--print-road --print-grammar").contains("--print-road or --print-grammar")
+  })
+}
+
+// Returns what --print-road lists for a road file.
+fn itinerary_of(file: Str, options: Str, verdict: Str = "The bag held") -> Text {
+  write_file("r.txt", file)
+  run = run_command("--road r.txt --print-road {options}")
+  expect run.exit_code == 0 and run.stderr.starts_with(verdict)
+  run.stdout
+}
+
+test "the road's ends get panels, ahead of named bends" with scenarios {
+  with_tool(() => {
+    expect itinerary_of("600\n1200 Mill\n2000 Pass\n1500 Lake\n900 Inn\n600\n", "--panels 4")
+      == "600 m\n1200 m Mill\n2000 m Pass\n600 m\n"
+    expect itinerary_of("800\n100 Coast\n1300 Mill\n1900\n", "--panels 2") == "800 m\n1900 m\n"
+    expect itinerary_of("913 Prato\n", "--panels 2") == "913 m Prato\n"
+
+    stelvio = "900\n300 Gorge\n1543 Trafoi\n2600\n2758 Stelvio Pass\n1980\n1225\n"
+    expect itinerary_of(stelvio, "--panels 5", "The bag burst at bend 4 of 7, at 2,600 m.")
+      == "900 m\n300 m Gorge\n2600 m\n2758 m Stelvio Pass\n1225 m\n"
+
+    given = run_command("--panels 4 --print-road 1000 200 1500 2100 700 300")
+    expect given.exit_code == 0 and given.stderr.starts_with("The bag held")
+    expect given.stdout == "1000 m\n1500 m\n2100 m\n300 m\n"
+  })
+}
+
+test "with too few panels, the start and then the finish give way to the summit and the burst"
+    with scenarios {
+  with_tool(() => {
+    (pass, verdict) = ("900 Prato\n2600\n2758\n1980 Inn\n1225\n", "The bag burst at bend 2 of 5")
+    expect itinerary_of(pass, "--panels 4", verdict) == "900 m Prato\n2600 m\n2758 m\n1225 m\n"
+    expect itinerary_of(pass, "--panels 3", verdict) == "2600 m\n2758 m\n1225 m\n"
+    expect itinerary_of(pass, "--panels 2", verdict) == "2600 m\n2758 m\n"
+    expect itinerary_of("600 Out\n2000\n600 Home\n", "--panels 2") == "2000 m\n600 m Home\n"
+
+    // An end that's also the summit or the burst takes only one panel.
+    expect itinerary_of("2000\n100 Coast\n1900\n", "--panels 2") == "2000 m\n1900 m\n"
+    expect itinerary_of("2600\n2758\n100 Coast\n900\n", "--panels 3", "The bag burst at bend 1")
+      == "2600 m\n2758 m\n900 m\n"
+  })
+}
+
+test "the window of a long round trip shows the bag setting out and getting home" with scenarios {
+  with_tool(() => {
+    log = List.filled_by(3_599, bend => "{600 + min(bend, 3_599 - bend)}\n").join("")
+    write_file("r.txt", log + "600 Home\n")
+    sills = picture.groups(run_command("--road r.txt").stdout, "sill")
+    expect sills.size == 8
+    expect sills[0].contains("Bend 1  ·  600 m") and sills[7].contains("Home  ·  600 m")
   })
 }
 
