@@ -46,8 +46,13 @@ Draw it with `tmp/main --road stelvio.txt -o window.svg`. Names appear on the si
 verdict. A wide light above the title shows the whole road as a ridge, with a jewel at each bend
 that has a panel, and a golden star where the bag burst.
 
-Heights are rounded to whole meters. Write them without commas or spaces, since `2,758` is refused
-and `2 758` is a bend at 2 m that's named "758". Save the file as UTF-8 or UTF-16.
+Heights are rounded to whole meters. Write each as one number, since `2,758` and `2 758` are
+refused. Save the file as UTF-8 or UTF-16.
+
+When a height has no unit, a name is refused if it starts with a digit from 0 to 9, or if its first
+word is exactly `M`, `FT`, `feet`, `meters` or `metres`. To use such a name, give the unit, as in
+`2320 m 3 Zinnen`. The program guesses no further. So `1525 Ft Collins` is Ft Collins at 1,525 m,
+and `9049 Feet` is a bend at 9,049 m that's named "Feet".
 
 ### Which bends get panels
 A road file gets at most 8 panels, and any other road one for each bend. `--panels` sets the most

@@ -223,6 +223,21 @@ test "a road file that's wrong, missing or not the only road is refused, and not
   })
 }
 
+test "a height that would be misread is refused, with how to write it" with scenarios {
+  with_tool(() => {
+    cases = [("913 Prato\n2 758 m\n", 2), ("# In feet\n2997 ft Prato\n9049 FT Stelvio Pass\n", 3)]
+    for (file, line) in cases {
+      write_file("r.txt", file)
+      expect refusal("--road r.txt --print-road")
+        == "will-the-bag-hold: in the road file, line {line}: the name looks like part of the height, "
+          + "so write the height as one number followed by m or ft"
+    }
+
+    expect itinerary_of("1525 Ft Collins\n1600 Mill\n2320 m 3 Zinnen\n", "")
+      == "1525 m Ft Collins\n1600 m Mill\n2320 m 3 Zinnen\n"
+  })
+}
+
 test "the road file is never overwritten" with scenarios {
   with_tool(() => {
     write_file("r.txt", "913 Prato\n")

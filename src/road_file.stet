@@ -6,6 +6,7 @@ const longest_name = 40
 
 pub table Problem | message: Str {
   bad_height      | "expected a height such as 913.4 or 9049 ft, and then perhaps a space and a name"
+  unclear_height  | "the name looks like part of the height, so write the height as one number followed by m or ft"
   out_of_range    | "a height has to be within 100,000 m of sea level"
   long_name       | "a name can have at most 40 characters"
   control         | "a name can't have control characters"
@@ -50,11 +51,19 @@ fn is_digits(text: Str) -> Bool {
   not text.is_empty() and text.bytes.all(byte => byte.is_digit())
 }
 
-fn parse_height(number: Str, unit: Unit) -> Height {
+// Says whether a name could be the rest of a height, as in "2 758 m" or "9049 FT".
+fn could_continue_height(name: Str) -> Bool {
+  (name.get(0) is some(byte) and byte.is_digit())
+    or first_word(name).0 is "M" | "FT" | "feet" | "meters" | "metres"
+}
+
+// A number with no unit is in meters, unless the name after it puts that in doubt.
+fn parse_height(number: Str, unit: Unit?, name: Str) -> Height {
   (whole, after_point) = number.trim_prefix("-").cut('.')
   decimals = after_point else "0"
   if not is_digits(whole) or not is_digits(decimals) { fail Problem.bad_height }
-  meters = whole_meters(whole, decimals, unit) else fail Problem.out_of_range
+  if unit is none and could_continue_height(name) { fail Problem.unclear_height }
+  meters = whole_meters(whole, decimals, unit else :m) else fail Problem.out_of_range
   Height.of(if number.starts_with("-") { -meters } else { meters }) else fail Problem.out_of_range
 }
 
@@ -64,15 +73,15 @@ fn parse_name(text: Str) -> Text? {
   if text.is_empty() { none } else { text }
 }
 
-// Returns the number, the unit and the name. A unit ends the first word, or is all of the second.
-fn split_line(line: Str) -> (Str, Unit, Str) {
+// Returns the number, any unit and the name. A unit ends the first word, or is all of the second.
+fn split_line(line: Str) -> (Str, Unit?, Str) {
   (first, rest) = first_word(line)
   for unit in Unit.all {
     if first.strip_suffix(unit.name) is some(number) { return (number, unit, rest) }
   }
 
   (second, name) = first_word(rest)
-  if Unit.from_name(second) is some(unit) { (first, unit, name) } else { (first, :m, rest) }
+  if Unit.from_name(second) is some(unit) { (first, unit, name) } else { (first, none, rest) }
 }
 
 // Returns none for a blank line or a comment.
@@ -81,7 +90,7 @@ fn parse_line(bytes: [u8]) -> Bend? {
   if line.is_empty() or line.starts_with("#") { return none }
   if bytes.utf8() is none { fail Problem.not_utf8 }
   (number, unit, name) = split_line(line)
-  Bend { height: parse_height(number, unit), name: parse_name(name) }
+  Bend { height: parse_height(number, unit, name), name: parse_name(name) }
 }
 
 // Windows may begin a file with a byte-order mark, which says whether it's in UTF-8 or UTF-16.

@@ -7,11 +7,32 @@ test "a unit is a word of its own or ends the number, and anything after it is t
   expect bend_of(each("913", "913m", "913 m", " 913\tm ", "0913.0")) == (913, none)
   expect bend_of(each("9049ft Pass", "9049 ft Pass", "9049\u{a0}ft\tPass\u{3000}"))
     == (2_758, "Pass")
-  for name in ["Ft Collins", "M", "mill", "ft.", "Tornante #22", "Two  spaces", "2nd gate"] {
+  for name in ["Ft Collins", "mill", "ft.", "Tornante #22", "Two  spaces"] {
     expect bend_of("1525 {name}") == (1_525, name)
   }
 
   expect bend_of("100m ft") == (100, "ft") and bend_of("100 ft m") == (30, "m")
+}
+
+test "a name that looks like part of the height is refused, unless the height has a unit" {
+  word = each("758", "758m", "0", "9", "2nd gate", "M", "FT", "feet", "meters", "metres")
+  gap = each(" ", "  ", "\u{a0}", "\u{202f}")
+  for name in [word, "{word}{gap}m", "{word}{gap}Stelvio Pass"] {
+    expect parse("913\r\n2{gap}{name}\r\n") fails Mistake.on_line(2, :unclear_height)
+    for height in ["2m", "2 m", "7ft", "7 ft"] {
+      expect bend_of("{height}{gap}{name}") == (2, name)
+    }
+  }
+}
+
+test "no other name is taken for part of the height" {
+  name = each("Feet", "METERS", "meter", "FT.", "M6", "Mill", "feetwash", "Six feet", "-5", "٣")
+  expect bend_of("1525 {name}") == (1_525, name)
+}
+
+test "an unclear height is reported ahead of the mistakes that follow from it" {
+  line = each("120000 feet", "-1\t234.5", "9049.5\tFT\tPass", "2 758 m {"a".repeat(40)}")
+  expect parse(line) fails Mistake.on_line(1, :unclear_height)
 }
 
 test "a height is rounded once, exactly, with halves away from zero" {
