@@ -122,6 +122,8 @@ Of the record that the window is drawn from (src/drive.stet):
 
 Of the choice of panels (src/choice.stet):
 - The first of the highest bends has a panel, and so does the burst.
+- The first and last bends have panels, unless the limit is 2 or 3. Even then, an end goes without
+  only if the summit, the burst and the last bend take every panel that's allowed.
 - There are no more panels than the limit, and with no limit every bend has one. Which others are
   chosen, and that the limit is reached, are only tested.
 
@@ -160,7 +162,8 @@ And these:
 - The rose, the panels, the ridge and the plaques are on the page and don't overlap, and all that's
   drawn of a seal or the ridge stays inside its frame.
 - Just the chosen bends are drawn, with their names or their numbers on the whole road.
-- The choice of panels matches a slow model that follows the rules above word for word.
+- The choice of panels matches a slow model that follows the rules above word for word. With room
+  for every bend, the record is the same as with no limit.
 - The ridge passes through every bend of a short road, and keeps a long log's peaks and valleys. It
   marks each bend that has a panel, the burst alone in gold, and none in ruby.
 - Lettering shrinks for a long name. Its width is an estimate, since the viewer picks the font.

@@ -38,14 +38,43 @@ fn summit(bends: [Bend]) -> Size {
   top
 }
 
+// Says that an end goes without a panel only if every panel is taken by the summit, the burst or
+// the last bend.
+spec fn shows_the_ends(has_panel: [Bool], top: Int, burst: Int?, most: Int) -> Bool {
+  last = has_panel.size - 1
+  if has_panel[0] and has_panel[last] { return true }
+  has_panel.count(is_shown => is_shown) == most and every at, is_shown in has_panel {
+    if is_shown { at == top or at == burst or at == last }
+  }
+}
+
 // Says for each bend whether it gets a panel. `burst` is the bend where the bag bursts.
 fn choose(packed_at: Height, bends: [Bend], burst: Int?, most: PanelCount) -> List<Bool> {
   claim result.size == bends.size and result.count(has_panel => has_panel) <= most
   claim result[summit(bends)] and if burst is some(at) { result[at] }
+  claim shows_the_ends(result, summit(bends), burst, most)
+  claim if most >= 4 { result[0] and result[bends.size - 1] }
 
   // Two or three panels may be too few for these, and then the ends give way, the start first.
   var has_panel = List.filled(bends.size, false), chosen = List<Height>()
-  for at in [summit(bends), burst else summit(bends), bends.size - 1, 0] {
+  top = summit(bends)
+  landmarks = [top, burst else top, bends.size - 1, 0]
+  for rank, at in landmarks {
+    invariant has_panel.size == bends.size
+    invariant has_panel.count(is_shown => is_shown) == chosen.size <= min(rank, most)
+    invariant every earlier in 0..rank {
+      has_panel[landmarks[earlier]] or (chosen.size == most and most <= earlier)
+    }
+
+    invariant every bend, is_shown in has_panel {
+      if is_shown {
+        bend == top
+          or bend == burst
+          or bend == bends.size - 1
+          or (bend == 0 and has_panel[bends.size - 1])
+      }
+    }
+
     if not has_panel[at] and chosen.size < most {
       has_panel[at] = true
       chosen.push(bends[at].height)
@@ -74,6 +103,8 @@ fn choose(packed_at: Height, bends: [Bend], burst: Int?, most: PanelCount) -> Li
   // A gap only ever shrinks. So if the first candidate's hasn't, it still comes first, and the
   // others needn't be measured again.
   while chosen.size < most {
+    invariant shows_the_ends(has_panel, top, burst, most)
+
     next = waiting.pop(comes_first) else break
     height = bends[next.bend].height
     gap = gap_to(chosen, height)
@@ -111,6 +142,16 @@ pub fn drive_showing(
     result.stops.count(stop => stop.has_panel) <= limit
   } else {
     every stop in result.stops { stop.has_panel }
+  }
+
+  // The drive is seen to set out and to arrive. Only 2 or 3 panels can leave no room for that.
+  claim if (most else 4) >= 4 {
+    result.stops[0].has_panel and result.stops[bends.size - 1].has_panel
+  }
+
+  claim if most is some(limit) {
+    has_panel = result.stops.map(stop => stop.has_panel)
+    shows_the_ends(has_panel, drive.summit_of(bends), result.burst_bend(), limit)
   }
 
   // The burst doesn't depend on the panels, so this drive finds it for any choice of them.
