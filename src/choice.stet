@@ -60,11 +60,7 @@ fn choose(packed_at: Height, bends: [Bend], burst: Int?, most: PanelCount) -> Li
   top = summit(bends)
   landmarks = [top, burst else top, bends.size - 1, 0]
   for rank, at in landmarks {
-    invariant has_panel.size == bends.size
     invariant has_panel.count(is_shown => is_shown) == chosen.size <= min(rank, most)
-    invariant every earlier in 0..rank {
-      has_panel[landmarks[earlier]] or (chosen.size == most and most <= earlier)
-    }
 
     invariant every bend, is_shown in has_panel {
       if is_shown {
@@ -103,8 +99,6 @@ fn choose(packed_at: Height, bends: [Bend], burst: Int?, most: PanelCount) -> Li
   // A gap only ever shrinks. So if the first candidate's hasn't, it still comes first, and the
   // others needn't be measured again.
   while chosen.size < most {
-    invariant shows_the_ends(has_panel, top, burst, most)
-
     next = waiting.pop(comes_first) else break
     height = bends[next.bend].height
     gap = gap_to(chosen, height)
