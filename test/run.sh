@@ -62,6 +62,8 @@ awk 'BEGIN { for (i = 0; i < 100000; i++) printf "%.1f\n", i / 40 + 300 * sin(i 
 timeout 10 "$PROGRAM" --road log.txt -o log.svg
 expect_svg log.svg
 test "$(grep -c "class='panel'" log.svg)" = 8
+grep -q '>Bend 1 ' log.svg
+grep -q '>Bend 100000 ' log.svg
 test "$(wc -c < log.svg)" -lt 2000000
 test "$(timeout 10 "$PROGRAM" --road log.txt --panels 10000 --print-road | wc -l)" -eq 10000
 
