@@ -102,20 +102,24 @@ A split opens whole or not at all, so a long one can keep several panels waiting
 climb to show.
 
 ## What's proved
-These hold for every road, seed, grammar, packing height and choice of panels, whenever
-the program finishes.
+The program works out a record of the seal at each bend, and then draws the window from it. These
+rules hold for every road, seed, grammar, packing height and choice of panels, whenever the program
+finishes. It's only tested that your files and options are read and passed on correctly, and that the
+SVG shows what's in the record.
 
-Of the record that the window is drawn from (src/drive.stet):
+Of the record (src/drive.stet):
 - It has every bend, with its height and name, and each keeps every branch from the one before.
-- Branches grow only at a new height, with the bag still whole. There, just the splits open that the
-  air pushes hard enough for. If the bend has a panel, and none has opened since the panel below,
-  the next opens alone, provided that it's due within 350 m and isn't the one that bursts the bag.
-  Working out the push is only tested.
-- Each bend has every split that was due at any new height so far, with or without a panel.
+- Branches grow only at a new height, with the bag still whole.
+- Each bend, with or without a panel, has every split that was due at any new height so far. A split
+  is due when the air pushes hard enough for it. Working out that push, and how much a split takes,
+  is only tested.
+- A split opens before it's due in just one case. At a new height that has a panel, if no split has
+  opened since the panel below, the next one opens up to 350 m early, unless it would burst the bag.
 - Whether and where the bag bursts never depends on which bends get panels.
 - The bag has burst exactly when a branch touches the outer edge, and it never mends.
-- A road ends as it would if it went straight to its summit, however many bends it has. This assumes
-  that the air thins with height, which a test checks for every meter.
+- The bag holds or bursts as it would if the road went straight to its summit, though the seal left
+  to spare can differ. This assumes that the air thins with height, which a test checks for every
+  meter.
 - No branch is nearer to the outer edge than the point chosen for the ruby, which is a branch's end
   or on the inner edge.
 - A bag that never goes above where it was packed has no branches.
@@ -132,18 +136,18 @@ Of the splits (src/frost.stet):
   and those that spring from the same point. Telling whether two branches meet is only tested.
 - Each ends at least 5 from both sides. It passes at least 5 from the end of any older one from the
   same point, and at least 2 from where its parent starts. Measuring those two gaps is only tested.
+  Splits that aren't joined may pass each other at any gap.
 - They come in order of the push that they take. Only the last touches the outer edge, and the
   others stop at least 10 short of it.
 
-Of the drawing, where the proofs stop at which part is drawn, and don't reach the SVG:
+Of which parts are drawn:
 - The rose that's drawn is the golden tree if the record has a burst, and otherwise the throne.
 - A seal that holds draws one sliver, for the point chosen for the ruby. A burst seal draws none.
 - The color chosen for a smaller pane is never cooler. Measuring a pane is only tested.
 
 Of the command:
 - An invented road has the bends that were asked for, and ends at its highest, from 2,300 to 3,200 m
-  above where the bag was packed. Heights that are given are kept as they are. That this road is
-  the one in the window is only tested.
+  above where the bag was packed. Heights on the command line are kept as they are.
 - It never reads the clock, or any randomness but the seed's.
 - It writes no file until it has checked that `--out` isn't the grammar file or the road file. The
   checks themselves are only tested.
