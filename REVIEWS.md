@@ -59,3 +59,58 @@ The rules as written allow each of these, but a user could be caught out.
 - Rising, flat and noisy logs of 100,000 bends took under 0.3 s, to draw 8 panels or to choose
   10,000. A grammar that forks 360 ways took 3 s.
 - In Chromium, a window with a ridge and with Hebrew, Arabic and 40-letter names looked right.
+
+## 2027-01-06, a second look, of commit 11aee3c
+One new bug, which is minor. The code is as it was for the review above, so its two are still open.
+
+### Bugs
+**3. Some names that run from right to left are jumbled on the sill.** Run
+`tmp/main --road r.txt -o w.svg` with these two lines, and open the window in Chromium:
+
+    1500 𞤀𞤣𞤤𞤢𞤥
+    1000 בורג'
+
+A sill should give the name as written, as the ticket "Drive a real road" asked, and then the height.
+- The first name is in Adlam, the script of Fulani. Its sill should read `NAME · 1,500 m · 844 hPa`,
+  as it does for Hebrew. It reads `1,500 · NAME m · 844 hPa`.
+- The second is Hebrew, and ends in an apostrophe that belongs to its last letter, so it should be at
+  the name's left end. It's drawn at the right end, before the first letter. So is a final `!`.
+
+### For the owner to decide
+- **A branch that tears through can jump over one that it would have crossed.** The whole branch
+  swings up to the outer edge, and NOTES.md doesn't say which of those two rules comes first. Here,
+  c's heading takes it through p at (360, 228), but it's grown over p's tip, to (389, 240), and the
+  bag bursts from 8,357 m. With `c 170`, p stops it, and the bag bursts from 7,561 m.
+
+      start -> a 0, p 0
+      a 215 -> b 90
+      b 90 -> c -5
+      c 180 ->
+      p 230 ->
+
+- **Short branches lose a small lean, or double it,** though README.md recommends short ones. With
+  `a 6 -> a 0`, `start -> a 4` runs dead straight, and `start -> a 5` ends 39 to the right. One branch
+  of 240 ends 17 or 21 to the right.
+- **The burst's star can all but hide the mark of the summit or an end.** With a road file from
+  `seq 400 2510`, only a thin white crescent shows of the last bend's jewel.
+- **A grammar file is read more strictly than a road file.** One in UTF-16, or with a Windows-1252
+  `°` in a comment, is refused with exit 1 and no line number. README.md doesn't ask for UTF-8.
+- **`--print-grammar` doesn't check the grammar.** It copies out a file that says `nonsense`, and
+  exits with 0. NOTES.md says that a wrong grammar exits with 2, and excepts only the road file.
+
+### What was tried
+- 44 odd grammar files and about 40 odd command lines: encodings, line endings, rules named `start`
+  or `wobble`, ways to write a number, and repeated or empty options. None panicked.
+- 400 random roads with a panel at every bend gave the same bytes as commit 1a2f368, from before the
+  last ticket, as that ticket requires.
+- About 152,000 Unicode characters in names, read back from the sills as XML. All were kept, except
+  14 direction marks and separators, which are rightly refused, and U+FFFE and U+FFFF, which become
+  U+FFFD.
+- 2,000 seeds for each starter. The median burst is within 15 m of README.md's table, and 80% to 97%
+  of seeds are within 400 m.
+- In Chromium, the ruby showed in all of 62 windows drawn 1 m below the burst. The longest dedication
+  and names of 40 wide letters fit their strips. A name of 40 `‱` signs didn't.
+- `--out` as a named pipe, a private file, a name of 255 characters or the road by way of
+  /dev/stdin, and running with standard output or error closed. Nothing was lost.
+- Drawing 10,000 panels of a log of 100,000 bends took 11 s. A grammar with 100,000 roots took 0.2 s,
+  and one that forks 1,000 ways 8 s.
