@@ -234,6 +234,24 @@ test "a grammar that stops starts again at the narrowest stretch" {
   expect tips_of("start -> a 180\na 100 ->") == [(240, 100), (240, 200), (240, 240)]
 }
 
+test "a root starts again at its own size, and its shoots inherit that" {
+  expect tips_of("start -> a 0 10%\na 240 ->") == List.filled_by(10, at => (240, 24 + 24 * at))
+  expect tips_of("start -> a 180 50%, a 180\na 200 -> b 0\nb 40 ->")
+    == [(240, 100), (240, 120), (240, 220), (240, 240)]
+}
+
+test "a root that's shorter than 6 starts again as a branch of 6, and its shoots are no larger" {
+  tiny = each("1%\na 6", "1%\na 240", "50%\na 10", "59%\na 10")
+  expect grow(grammar.parse("start -> a 180 {tiny} ->"), 1)
+    == grow(grammar.parse("start -> a 180\na 6 ->"), 1)
+  expect tips_of("start -> a 0 20%\na 20 -> b 0\nb 120 ->")[..4]
+    == [(240, 6), (240, 30), (240, 36), (240, 60)]
+}
+
+test "a length that ends in a half is rounded up, however it's spelled" {
+  expect tips_of("start -> a 0 {each("50%\na 63", "70%\na 45")} ->")[0] == (240, 32)
+}
+
 test "the last sliver of seal tears through" {
   expect tips_of("start -> a 0\na 230 ->") == [(240, 230), (240, 240)]
   expect tips_of("start -> a 0\na 231 ->") == [(240, 240)]

@@ -144,6 +144,22 @@ test "a shrunken branch takes no more air than a short one" with scenarios {
   })
 }
 
+test "a root that starts again has the size that the start line gives it" with scenarios {
+  with_tool(() => {
+    for trunk in ["start -> a 0\na 60", "start -> a 0 25%\na 240"] {
+      expect verdict_with("{trunk} -> a 25 70%, a -25 70%\n", "3000 5500 8849")
+        == "The bag burst at bend 2 of 3, at 5,500 m"
+    }
+
+    expect verdict_with("start -> a 0 10%\na 240 ->\n", "2900 3000")
+      == "The bag burst at bend 2 of 2, at 3,000 m"
+    expect verdict_with("start -> a 0 1%\na 240 ->\n", "1500")
+      == "The bag held, with 40% of its seal to spare"
+    expect verdict_with("start -> a 0 20%\na 20 -> b 0\nb 120 ->\n", "2000")
+      == "The bag held, with 47% of its seal to spare"
+  })
+}
+
 test "a branch can't run up a side of the seal, lost in the frame" with scenarios {
   with_tool(() => {
     up_the_side = "start -> a 0\na 20 -> b 90\nb LENGTH -> c -90\nc 240 ->"
