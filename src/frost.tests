@@ -1,6 +1,6 @@
 import tasks
 import ./grammar { Length, Percent, Starter, Turn, Wobble }
-import ./samples { OwnGrammar }
+import ./samples { Name, OwnGrammar }
 
 // Says whether all of one branch is closer than `gap` to another, give or take a float's error.
 fn is_under(branch: Branch, cover: Branch, gap: F64) -> Bool {
@@ -223,6 +223,50 @@ test "a branch takes air by its length once shrunk, however that's spelled" (
     if length < 6.0 { break }
     expect (effort - length * per_unit[at]).abs() < 1e-6
   }
+}
+
+// How many times over a grammar writes each name's lengths. Its sizes make up for that.
+data Spelling { a: Factor, b: Factor }
+type Factor = Int where 1 <= it <= 10
+
+fn Spelling.of(self, name: Name) -> Factor {
+  if name == :a { @a } else { @b }
+}
+
+// Spells a tree that's as near to this grammar's as both spellings can give in whole numbers.
+// Swapping them gives the same tree.
+fn spelled(own: OwnGrammar, this: Spelling, other: Spelling) -> Text {
+  var source = "wobble {own.wobble}\nstart -> {spelled_shoots(own.roots, none, this, other)}\n"
+  for name in Name.all {
+    for run in if name == :a { own.a } else { own.b } {
+      length = max(run.length / max(this.of(name), other.of(name)), 6) * this.of(name)
+      source.add("{name.name} {length} -> {spelled_shoots(run.forks, name, this, other)}\n")
+    }
+  }
+
+  source
+}
+
+fn spelled_shoots(forks: [samples.Fork], parent: Name?, this: Spelling, other: Spelling) -> Text {
+  shoots = forks.map(fork => {
+    here = (parent.map(name => this.of(name)) else 1) * other.of(fork.name)
+    there = (parent.map(name => other.of(name)) else 1) * this.of(fork.name)
+    (share, other_share) = (here / here.gcd(there), there / here.gcd(there))
+    "{fork.name.name} {fork.turn} {max(fork.size / max(share, other_share), 1) * share}%"
+  })
+
+  shoots.join(", ")
+}
+
+test "the same tree has the very same splits, however its lengths and sizes are spelled" (
+  own: OwnGrammar,
+  this: Spelling,
+  that: Spelling,
+  seed: Int,
+) {
+  set_time_limit(120s)
+  expect grow(grammar.parse(spelled(own, this, that)), seed)
+    == grow(grammar.parse(spelled(own, that, this)), seed)
 }
 
 test "a full-size branch takes air by its rule's length, even if the outer edge cuts it short" {
