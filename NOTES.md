@@ -17,9 +17,9 @@
 7. Whether the bag holds depends on how high the road goes, and not on how many bends it has.
 8. The air that a branch takes goes by its length once shrunk, however the grammar spells that
    length. That's its rule's length times every size that it inherits, before any rounding, or
-   cutting at the outer edge.
+   cutting at the outer edge. The one exception is a root that starts again shorter than 6.
 9. No branch lies along another, or along a side of the seal, and every grammar's splits still
-   reach the outer edge in the end.
+   reach the outer edge in the end, however small its first root is.
 10. An invented road ends at its highest, from 2,300 to 3,200 m above where the bag was packed.
 11. Whether and where the bag bursts never depends on which bends get panels, and the summit and the
     burst always have one.
@@ -50,7 +50,8 @@
   along it and isn't grown. Branches that aren't joined may pass each other at any gap.
 - A branch that gets closer than 10 to the outer edge tears through.
 - If every branch has stopped, the grammar's first root starts again from the narrowest stretch,
-  heading straight out.
+  heading straight out, at the size that the `start` line gives it. If it would then be shorter than
+  6, it runs for 6 and takes air as a branch of 6 does, and its shoots still inherit that size.
 - Heights are whole meters within 100,000 of sea level. An invented road has 1 to 10,000 bends.
 - The bag is packed at sea level unless `--packed-at` says otherwise. That height is added to every
   bend of an invented road, but not to heights that are given. Above 96,800 m, inventing a road is

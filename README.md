@@ -97,6 +97,9 @@ The seal is 480 wide and 240 deep. A length is from 6 to 240, a turn from -180 t
 from 1% to 100%. A rule with nothing after its arrow ends its branch. A branch takes air by its
 length once shrunk, so 240 at 10% takes as much as 24.
 
+If every branch stops, the first root starts again at the narrowest stretch, heading straight out.
+It keeps the size that the `start` line gives it, but runs for at least 6.
+
 A split opens whole or not at all, so a long one can keep several panels waiting. With
 `start -> a 0` and `a 240 ->`, nothing has grown at 2,000 m. Use short branches if you want every
 climb to show.

@@ -16,6 +16,9 @@ const clearance = 5
 // aside by up to 1.5. So it lies along its parent if it passes closer than this.
 const hairpin_gap = 2
 
+// A root that starts again runs at least this far, however small it is, so that it's always grown.
+const shortest_restart = clearance + 1
+
 // The last of the seal is too thin to hold, so a branch that gets this close tears through it.
 pub const thinnest_seal = 10
 
@@ -61,7 +64,9 @@ spec fn stands_clear(splits: [Split], at: Int) -> Bool {
 }
 
 // The end of a split, which is about to run on. Its heading is in degrees clockwise from outward.
-type Tip { at: Point, heading: F64, size: F64, pascals: Pascals, rule: read Rule }
+// Its length is how far it runs before that's rounded or cut at the outer edge, and its size is
+// what its shoots inherit.
+type Tip { at: Point, heading: F64, length: F64, size: F64, pascals: Pascals, rule: read Rule }
 
 type Frost { grammar: read Grammar, rng: random.Rng, tips: Heap<Tip>, splits: List<Split> }
 
@@ -78,16 +83,12 @@ spec fn can_follow(splits: [Split], at: Point, pascals: Pascals) -> Bool {
     and (at.y == 0 or any parent in 0..splits.size { splits[parent].branch.to == at })
 }
 
-// Returns how far a rule runs once it has shrunk, before it's rounded or cut at the outer edge.
-fn shrunken_length(rule: Rule, size: F64) -> F64 { F64(rule.length) * size }
-
 // Returns the branch that a tip would run along, or none if it has dwindled away, or wouldn't end
 // clear of the sides and the inner edge.
 fn Tip.branch(self) -> Branch? {
-  length = shrunken_length(@rule, @size)
-  if length <= F64(clearance) { return none }
-  across = length * @heading.to_radians().sin()
-  outward = length * @heading.to_radians().cos()
+  if @length <= F64(clearance) { return none }
+  across = @length * @heading.to_radians().sin()
+  outward = @length * @heading.to_radians().cos()
   seal_left = F64(seal.depth - @at.y)
   x = F64(@at.x) + if outward > seal_left { across * seal_left / outward } else { across }
   y = try (F64(@at.y) + outward).round().to_int()
@@ -110,29 +111,33 @@ fn blocks(older: Branch, branch: Branch) -> Bool {
   older.distance_to(branch.to) < F64(clearance) or (older.meets(branch) and not is_joined)
 }
 
-// Adds a tip that follows one of the rules for `name`. The crimp is uneven, so some stretches take
+// Adds a tip that follows one of the shoot's rules. The crimp is uneven, so some stretches take
 // more air than others, and the lead passes from branch to branch.
-fn Frost.add_tip(edit self, name: Str, at: Point, heading: F64, size: F64, pascals: Pascals) {
+fn Frost.add_tip(
+  edit self,
+  shoot: Shoot,
+  at: Point,
+  heading: F64,
+  inherited: F64,
+  pascals: Pascals,
+  shortest: Int = 0,
+) {
   claim if are_waiting(old @tips.items(), @splits) and can_follow(@splits, at, pascals) {
     are_waiting(@tips.items(), @splits)
   }
 
-  rules = @grammar.rules_for(name)
+  rules = @grammar.rules_for(shoot.name)
   rule = rules[@rng.below(rules.size)]
+  size = inherited * F64(shoot.size) / 100.0
+  length = max(F64(rule.length) * size, F64(shortest))
   toughness = 0.35 + 1.3 * @rng.float()
-  effort: Pascals = shrunken_length(rule, size) * toughness * pascals_per_unit
-  @tips.push(Tip { at, heading, size, pascals: pascals + effort, rule }, is_weaker)
+  effort: Pascals = length * toughness * pascals_per_unit
+  @tips.push(Tip { at, heading, length, size, pascals: pascals + effort, rule }, is_weaker)
 }
 
 fn Frost.add_shoot(edit self, shoot: Shoot, at: Point, heading: F64, size: F64, pascals: Pascals) {
   stray = F64(@grammar.wobble) * (2.0 * @rng.float() - 1.0)
-  @add_tip(
-    shoot.name,
-    at,
-    heading + F64(shoot.turn) + stray,
-    size * F64(shoot.size) / 100.0,
-    pascals,
-  )
+  @add_tip(shoot, at, heading + F64(shoot.turn) + stray, size, pascals)
 }
 
 fn Frost.add_roots(edit self) {
@@ -146,12 +151,13 @@ fn Frost.add_roots(edit self) {
   }
 }
 
-// When every branch has stopped, the air starts again where the seal is narrowest, and heads
+// When every branch has stopped, the first root starts again where the seal is narrowest, and heads
 // straight out. Nothing can be in its way there: that point is clear of the sides, and no branch
 // that joins it is shorter than the clearance. So the splits reach the outer edge in the end.
 fn Frost.start_again(edit self) {
   weakest = seal.narrowest(@splits.map(split => split.branch))
-  @add_tip(@grammar.roots[0].name, weakest, 0.0, 1.0, @splits.last()?.pascals else 0.0)
+  pascals = @splits.last()?.pascals else 0.0
+  @add_tip(@grammar.roots[0], weakest, 0.0, 1.0, pascals, shortest: shortest_restart)
 }
 
 // Returns the splits in order, up to the first that touches the outer edge.
