@@ -29,6 +29,8 @@
 14. The road's first and last bends have panels, as far as rules 11 and 13 leave room.
 15. A road that has a panel at every bend gives the same window whatever the rules for choosing
     panels are.
+16. The same tree gives the same branches and the same verdict, however its lengths and sizes are
+    spelled.
 
 ## Other rules
 - A new height is one above every earlier bend, and above where the bag was packed.

@@ -2,6 +2,7 @@
 // The road plays no part here. It only decides how many of them open.
 import random
 import ./grammar { Grammar, Rule, Shoot }
+import ./scale { Scale }
 import ./seal { Across, Branch, Outward, Point }
 
 // What it takes to pry open one unit of a branch's length. A bag from sea level bursts at about
@@ -66,7 +67,7 @@ spec fn stands_clear(splits: [Split], at: Int) -> Bool {
 // The end of a split, which is about to run on. Its heading is in degrees clockwise from outward.
 // Its length is how far it runs before that's rounded or cut at the outer edge, and its size is
 // what its shoots inherit.
-type Tip { at: Point, heading: F64, length: F64, size: F64, pascals: Pascals, rule: read Rule }
+type Tip { at: Point, heading: F64, length: F64, size: Scale, pascals: Pascals, rule: read Rule }
 
 type Frost { grammar: read Grammar, rng: random.Rng, tips: Heap<Tip>, splits: List<Split> }
 
@@ -118,7 +119,7 @@ fn Frost.add_tip(
   shoot: Shoot,
   at: Point,
   heading: F64,
-  inherited: F64,
+  inherited: Scale,
   pascals: Pascals,
   shortest: Int = 0,
 ) {
@@ -128,14 +129,21 @@ fn Frost.add_tip(
 
   rules = @grammar.rules_for(shoot.name)
   rule = rules[@rng.below(rules.size)]
-  size = inherited * F64(shoot.size) / 100.0
-  length = max(F64(rule.length) * size, F64(shortest))
+  size = inherited.of_shoot(shoot.size, rule.length)
+  length = max(size.shrunken_length(), F64(shortest))
   toughness = 0.35 + 1.3 * @rng.float()
   effort: Pascals = length * toughness * pascals_per_unit
   @tips.push(Tip { at, heading, length, size, pascals: pascals + effort, rule }, is_weaker)
 }
 
-fn Frost.add_shoot(edit self, shoot: Shoot, at: Point, heading: F64, size: F64, pascals: Pascals) {
+fn Frost.add_shoot(
+  edit self,
+  shoot: Shoot,
+  at: Point,
+  heading: F64,
+  size: Scale,
+  pascals: Pascals,
+) {
   stray = F64(@grammar.wobble) * (2.0 * @rng.float() - 1.0)
   @add_tip(shoot, at, heading + F64(shoot.turn) + stray, size, pascals)
 }
@@ -147,7 +155,7 @@ fn Frost.add_roots(edit self) {
   roots = @grammar.roots
   for index, root in roots {
     x = seal.width * (2 * index + 1) / (2 * roots.size)
-    @add_shoot(root, Point { x, y: 0 }, 0.0, 1.0, 0.0)
+    @add_shoot(root, Point { x, y: 0 }, 0.0, Scale.full(), 0.0)
   }
 }
 
@@ -157,7 +165,7 @@ fn Frost.add_roots(edit self) {
 fn Frost.start_again(edit self) {
   weakest = seal.narrowest(@splits.map(split => split.branch))
   pascals = @splits.last()?.pascals else 0.0
-  @add_tip(@grammar.roots[0], weakest, 0.0, 1.0, pascals, shortest: shortest_restart)
+  @add_tip(@grammar.roots[0], weakest, 0.0, Scale.full(), pascals, shortest: shortest_restart)
 }
 
 // Returns the splits in order, up to the first that touches the outer edge.
