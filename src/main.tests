@@ -177,6 +177,15 @@ test "a branch can't be laid over an older one" with scenarios {
   })
 }
 
+test "a branch may end exactly 5 from a slanting one" with scenarios {
+  with_tool(() => {
+    source = "start -> a 37\na 125 -> b 173\nb 40 ->\n"
+    expect verdict_with(source, "6000") == "The bag held, with 58% of its seal to spare"
+    expect picture.branches(read_file("w.svg") else panic("no window"))[1]
+      == [Spot { x: 315.0, y: 280.0 - 100.0 }, Spot { x: 295.0, y: 280.0 - 65.0 }]
+  })
+}
+
 test "an invented road starts from where the bag was packed" with scenarios {
   with_tool(() => {
     straight = "start -> a 0\na 24 -> a 0"
