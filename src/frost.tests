@@ -147,6 +147,28 @@ test "a slanting branch may pass exactly 5 from the end of one from the same poi
   expect side_tips("a 124, b 106", "a 16 ->\nb 100 ->") == [(253, 91), (336, 72)]
 }
 
+// Only a branch whose length is a whole number has points that are exactly 5 from its side.
+test "at every slant, a branch is stopped for ending near another exactly if the gap is under 5" {
+  set_time_limit(120s)
+  for slant in 0..241 * 121 {
+    (run_x, run_y) = (slant % 241 - 120, slant / 241)
+    length = (run_x * run_x + run_y * run_y).isqrt()
+    if length < 5 or length * length != run_x * run_x + run_y * run_y { continue }
+    older = Branch { from: Point { x: 240, y: 60 }, to: Point { x: 240 + run_x, y: 60 + run_y } }
+    for x in 234 + min(run_x, 0)..=246 + max(run_x, 0) {
+      for y in 54..=66 + run_y {
+        end = Point { x, y }
+        gap = older.distance_to(end)
+        if not 4.0 < gap < 6.0 { continue }
+
+        // This one is too short to reach the older.
+        branch = Branch { from: Point { x, y: y + 1 }, to: end }
+        expect blocks(older, branch) == (gap < 5.0 - 1e-9)
+      }
+    }
+  }
+}
+
 // Says whether a branch is grown that turns back from a twig, and runs on past the twig's stem.
 fn turns_back(twig_turn: Turn, turn: Turn) -> Bool {
   side_tips("a {twig_turn}", "a 30 -> b {turn}\nb 80 ->").any(tip => tip.0 < 240)
