@@ -46,8 +46,8 @@
   ruby spans the middle of the seal. Near a side of the seal, it's cut off there.
 - A branch isn't grown if it would cross another, end closer than 5 to one, to a side or to the
   inner edge, leave the seal that way, or be no longer than 5. Nor is it if it would pass closer
-  than 5 to the end of an older branch from the same point. A gap of exactly 5 is allowed. A branch
-  that isn't grown has no shoots.
+  than 5 to the end of an older branch from the same point. A gap of exactly 5 is allowed, at
+  every slant. A branch that isn't grown has no shoots.
 - A branch that would double back over its parent, passing closer than 2 to where that starts, lies
   along it and isn't grown. Branches that aren't joined may pass each other at any gap.
 - A branch that gets closer than 10 to the outer edge tears through.

@@ -177,6 +177,7 @@ And these:
 - A grammar that forks 360 ways grows in 32 MB.
 - Branches follow the grammar, end at least 5 from any older one, have no stretch in common, and
   reach the outer edge in the end. So it's only tested that the program finishes.
+- A branch may end exactly 5 from another, at any slant.
 - A branch takes air by its length once shrunk. The same tree has the same branches, and they open at
   the same heights, however the grammar spells its lengths and sizes.
 - Every bend of an invented road is raised by the packing height, which is refused above 96,800 m.

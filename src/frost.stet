@@ -109,7 +109,7 @@ fn blocks(older: Branch, branch: Branch) -> Bool {
   if older.from == branch.from and branch.passes_closer_than(clearance, older.to) { return true }
   if older.to == branch.from and branch.passes_closer_than(hairpin_gap, older.from) { return true }
   is_joined = older.from == branch.from or older.to == branch.from
-  older.distance_to(branch.to) < F64(clearance) or (older.meets(branch) and not is_joined)
+  older.passes_closer_than(clearance, branch.to) or (older.meets(branch) and not is_joined)
 }
 
 // Adds a tip that follows one of the shoot's rules. The crimp is uneven, so some stretches take

@@ -1,16 +1,17 @@
 import tasks
 import ./grammar { Length, Percent, Starter, Turn, Wobble }
+import ./ruler { distance }
 import ./samples { Name, OwnGrammar }
 
 // Says whether all of one branch is closer than `gap` to another, give or take a float's error.
 fn is_under(branch: Branch, cover: Branch, gap: F64) -> Bool {
-  [branch.from, branch.to].all(end => cover.distance_to(end) < gap - 1e-9)
+  [branch.from, branch.to].all(end => distance(cover, end) < gap - 1e-9)
 }
 
 // Says whether two branches have a stretch in common, and not just a point.
 fn overlap(a: Branch, b: Branch) -> Bool {
   ends = [a.from, a.to, b.from, b.to]
-  Set.of(ends.filter(end => a.distance_to(end) + b.distance_to(end) < 1e-9)).size > 1
+  Set.of(ends.filter(end => distance(a, end) + distance(b, end) < 1e-9)).size > 1
 }
 
 // Checks that the splits form trees that are rooted in the inner edge and never cross, crowd or
@@ -24,7 +25,7 @@ fn expect_frost(splits: [Split]) {
       older.from == branch.from or older.to == branch.from or not older.meets(branch)
     })
 
-    expect branch.to.y >= 5 and earlier.all(older => older.distance_to(branch.to) >= 5.0)
+    expect branch.to.y >= 5 and earlier.all(older => distance(older, branch.to) >= 5.0 - 1e-9)
     expect 5 <= branch.to.x <= 475
     for older in earlier.filter(older => older.is_around(branch, 0)) {
       expect not overlap(older, branch)
@@ -158,7 +159,7 @@ test "at every slant, a branch is stopped for ending near another exactly if the
     for x in 234 + min(run_x, 0)..=246 + max(run_x, 0) {
       for y in 54..=66 + run_y {
         end = Point { x, y }
-        gap = older.distance_to(end)
+        gap = distance(older, end)
         if not 4.0 < gap < 6.0 { continue }
 
         // This one is too short to reach the older.

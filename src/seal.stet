@@ -56,21 +56,8 @@ pub fn Branch.meets(self, other: Branch) -> Bool {
     and other.side_of(@from) * other.side_of(@to) <= 0
 }
 
-pub fn Branch.distance_to(self, point: Point) -> F64 {
-  (run_x, run_y) = (F64(@to.x - @from.x), F64(@to.y - @from.y))
-  (x, y) = (F64(point.x - @from.x), F64(point.y - @from.y))
-  length_squared = run_x * run_x + run_y * run_y
-  along = if @from == @to {
-    0.0
-  } else {
-    ((x * run_x + y * run_y) / length_squared).clamp(0.0, 1.0)
-  }
-
-  (x - along * run_x).hypot(y - along * run_y)
-}
-
 // Says whether any part of the branch is closer than `gap` to the point. It works in whole numbers,
-// since `distance_to` can make a slanting branch that's exactly `gap` away seem a hair closer.
+// since floats can make a slanting branch that's exactly `gap` away seem a hair closer.
 pub fn Branch.passes_closer_than(self, gap: Outward, point: Point) -> Bool {
   (run_x, run_y) = (@to.x - @from.x, @to.y - @from.y)
   (x, y) = (point.x - @from.x, point.y - @from.y)

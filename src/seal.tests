@@ -1,3 +1,5 @@
+import ./ruler { distance }
+
 fn branch(x0: Across, y0: Outward, x1: Across, y1: Outward) -> Branch {
   Branch { from: Point { x: x0, y: y0 }, to: Point { x: x1, y: y1 } }
 }
@@ -20,8 +22,8 @@ test "branches meet if they cross, touch or overlap" {
 
 test "distance is measured to the nearest part of a branch" {
   upright = branch(10, 0, 10, 20)
-  expect upright.distance_to(Point { x: 17, y: 5 }) == 7.0
-  expect upright.distance_to(Point { x: 13, y: 24 }) == 5.0
+  expect distance(upright, Point { x: 17, y: 5 }) == 7.0
+  expect distance(upright, Point { x: 13, y: 24 }) == 5.0
 }
 
 // The proof that branches keep clear of each other takes `passes_closer_than` on trust.
@@ -31,7 +33,7 @@ test "a branch passes closer than a gap exactly if its distance is less" {
     for at in 0..41 * 41 {
       point = Point { x: at % 41, y: at / 41 }
       for gap in [2, 5] {
-        is_closer = passing.distance_to(point) < F64(gap) - 1e-9
+        is_closer = distance(passing, point) < F64(gap) - 1e-9
         expect passing.passes_closer_than(gap, point) == is_closer
       }
     }
