@@ -322,6 +322,17 @@ test "--print-road gives a road file's bends in whole meters, with their names" 
   })
 }
 
+test "--print-road and standard error add nothing to a name that runs from right to left"
+    with scenarios {
+  with_tool(() => {
+    write_file("r.txt", "1500 𞤀𞤣𞤤𞤢𞤥\n2758 בורג'\n")
+    verdict = "The bag burst at בורג', at 2,758 m.\n"
+    expect run_command("--road r.txt --print-road")
+      == CommandResult { stdout: "1500 m 𞤀𞤣𞤤𞤢𞤥\n2758 m בורג'\n", stderr: verdict }
+    expect run_command("--road r.txt -o w.svg") == CommandResult { stderr: verdict }
+  })
+}
+
 test "--print-road shows the choice of panels, for any road" with scenarios {
   with_tool(() => {
     write_file(

@@ -182,6 +182,18 @@ test "the spaces in a name show as they were written" {
   for strip in strips_naming("Far up") { expect not strip.contains("xml:space") }
 }
 
+test "a name that would be jumbled is marked as one piece that runs from right to left" {
+  name = each("𞤀𞤣𞤤𞤢𞤥", "בורג'")
+  for strip in strips_naming(name) { expect strip.contains("\u{2067}{name}\u{2069}") }
+}
+
+test "a name that needs no more marks to be drawn in order gets none" {
+  name = each("חרמון", "כביש 90", "جبل الشيخ", "Mount חרמון!")
+  [sill, verdict] = strips_naming(name) else panic("there aren't two strips")
+  expect sill.contains(">{name}\u{200e}  ·  8,849 m")
+  expect verdict.contains(">The bag burst at {name}, at 8,849 m<")
+}
+
 // Returns how far down its parent a group's origin is.
 fn origin_y(part: Str) -> F64 {
   between(part, "translate(", ")").words().last()?.to_float() else panic("no origin")
