@@ -1,10 +1,12 @@
 // These tests read the rules back from the finished SVG, which the claims don't reach.
+import unicode
 import ./frost
 import ./grammar { Grammar, Starter }
 import ./picture { between, corners, group, groups, svg_of }
 import ./road { Height }
 import ./samples { Factory, OwnGrammar, Rises, drive_along }
 import ./shape { Spot }
+import ./viewer
 
 fn drive_with(starter: Starter, seed: Int, heights: [Height]) -> Drive {
   drive_along(0, heights, frost.grow(starter.grammar(), seed))
@@ -192,6 +194,56 @@ test "a name that needs no more marks to be drawn in order gets none" {
   [sill, verdict] = strips_naming(name) else panic("there aren't two strips")
   expect sill.contains(">{name}\u{200e}  ·  8,849 m")
   expect verdict.contains(">The bag burst at {name}, at 8,849 m<")
+}
+
+// Checks that a name is drawn as it would be alone, in the direction of its first letter, and that
+// the words around it keep their order.
+fn expect_in_one_piece(name: Str) {
+  first_letter = name.char_list().first_where(unicode.is_letter)
+  alone = viewer.as_drawn(name, first_letter.map(viewer.direction_of) else :rightward)
+  drawn = strips_naming(name).map(strip => {
+    words = between(between(strip, "<text ", "\n"), ">", "<").replace("&#39;", "'")
+    viewer.as_drawn(words, :rightward)
+  })
+
+  expect drawn == ["{alone}  ·  8,849 m  ·  344 hPa", "The bag burst at {alone}, at 8,849 m"]
+}
+
+table Sign          | text: Str {
+  hebrew            | "אב"
+  arabic            | "جبل"
+  adlam             | "𞤀𞤣"
+  latin             | "ab"
+  han               | "山"
+  vowel_point       | "גָ"
+  geresh            | "׳"
+  number            | "90"
+  devanagari_number | "१२"
+  spaced_number     | " 7 "
+  hyphen            | "-"
+  apostrophe        | "'"
+  exclamation       | "!"
+  quote             | "”"
+}
+
+type Signs = List<Sign> where 1 <= it.size <= 5
+
+test "any name is drawn in one piece, in the direction of its first letter" (signs: Signs) {
+  set_time_limit(120s)
+  expect_in_one_piece(signs.map(sign => sign.text).join("").trim())
+}
+
+test "a name in any script is drawn in one piece, with its punctuation" {
+  set_time_limit(120s)
+  var samples = Map<unicode.Script, Char>()
+  for code in 0..0x20000 {
+    if Char.of(u32(code)) is some(char) and unicode.is_letter(char) {
+      _ = samples.get_or_insert(unicode.script(char), char)
+    }
+  }
+
+  expect viewer.leftward_scripts.all(script => samples.has(script))
+  for _, letter in samples { expect_in_one_piece("{letter}!") }
 }
 
 // Returns how far down its parent a group's origin is.
