@@ -67,6 +67,8 @@
   even if the number is also out of range, or the name is too long or has a control character.
 - A name's 40 characters are Unicode code points. Line separators and marks that change the
   direction of text count as control characters.
+- A name with no letters runs from left to right. In the SVG, a name that has right-to-left
+  characters may have invisible marks around it.
 - `--print-grammar` doesn't read the road file.
 - The car's place on its mountain goes by the whole road, including bends that have no panel.
 - The ridge spaces the bends evenly, and stretches the road's heights to fill its light. A road that

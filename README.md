@@ -46,6 +46,9 @@ Draw it with `tmp/main --road stelvio.txt -o window.svg`. Names appear on the si
 verdict. A wide light above the title shows the whole road as a ridge, with a jewel at each bend
 that has a panel, and a golden star where the bag burst.
 
+A name may be in any script. In the window it stays in one piece, with its punctuation, and runs in
+the direction of its first letter. `--print-road` and standard error give it exactly as written.
+
 Heights are rounded to whole meters. Write each as one number, since `2,758` and `2 758` are
 refused. Save the file as UTF-8 or UTF-16.
 
@@ -173,6 +176,8 @@ And these:
   for every bend, the record is the same as with no limit.
 - The ridge passes through every bend of a short road, and keeps a long log's peaks and valleys. It
   marks each bend that has a panel, the burst alone in gold, and none in ruby.
+- A name in any script stays in one piece, and the words around it keep their order. That's checked
+  against a small model of how a browser orders text, which leaves out brackets.
 - Lettering shrinks for a long name. Its width is an estimate, since the viewer picks the font.
 - A grammar that forks 360 ways grows in 32 MB.
 - Branches follow the grammar, end at least 5 from any older one, have no stretch in common, and

@@ -36,9 +36,12 @@ pub fn Drive.climbed(self, bend: Size) -> F64 {
   if lowest == highest { 0.0 } else { F64(@stops[bend].height - lowest) / F64(highest - lowest) }
 }
 
-pub fn Drive.verdict(self) -> Text {
+pub fn Drive.verdict(self) -> Text { @verdict_with(name => name) }
+
+// Returns the verdict, with any name as `write_name` gives it.
+pub fn Drive.verdict_with(self, write_name: fn(Str) -> Text) -> Text {
   if @burst_bend() is some(bend) {
-    place = @stops[bend].name else "bend {bend + 1} of {@stops.size}"
+    place = @stops[bend].name.map(name => write_name(name)) else "bend {bend + 1} of {@stops.size}"
     "The bag burst at {place}, at {@stops[bend].height.with_commas()} m"
   } else {
     left = seal.depth - seal.narrowest(@branches).y

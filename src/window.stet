@@ -116,7 +116,8 @@ fn head(drive: Drive, seed: Int, has_ridge: Bool) -> Sheet {
 
   // Only a window with a ridge can have a name or a very long road, and the others never shrink.
   name = if drive.burst_bend() is some(bend) { drive.stops[bend].name else "" } else { "" }
-  verdict = inscription(drive.verdict(), verdict_height, shrink: has_ridge, name: name)
+  words = drive.verdict_with(lettering.in_one_piece)
+  verdict = inscription(words, verdict_height, shrink: has_ridge, name: name)
   sheet.place("verdict", verdict, spot(margin, verdict_top))
   sheet
 }

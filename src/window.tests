@@ -184,11 +184,6 @@ test "the spaces in a name show as they were written" {
   for strip in strips_naming("Far up") { expect not strip.contains("xml:space") }
 }
 
-test "a name that would be jumbled is marked as one piece that runs from right to left" {
-  name = each("𞤀𞤣𞤤𞤢𞤥", "בורג'")
-  for strip in strips_naming(name) { expect strip.contains("\u{2067}{name}\u{2069}") }
-}
-
 test "a name that needs no more marks to be drawn in order gets none" {
   name = each("חרמון", "כביש 90", "جبل الشيخ", "Mount חרמון!")
   [sill, verdict] = strips_naming(name) else panic("there aren't two strips")
@@ -207,6 +202,10 @@ fn expect_in_one_piece(name: Str) {
   })
 
   expect drawn == ["{alone}  ·  8,849 m  ·  344 hPa", "The bag burst at {alone}, at 8,849 m"]
+}
+
+test "a name in Adlam comes before its height, and a Hebrew name's last apostrophe is on its left" {
+  expect_in_one_piece(each("𞤀𞤣𞤤𞤢𞤥", "בורג'"))
 }
 
 table Sign          | text: Str {
