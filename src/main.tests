@@ -113,6 +113,35 @@ test "a grammar that's wrong or missing is reported" with scenarios {
   })
 }
 
+const degree_in_windows_1252: [u8] = [0xb0]
+
+test "a grammar that was saved on Windows is drawn, and printed in UTF-8" with scenarios {
+  with_tool(() => {
+    source = "# Lean 5° to the right\r\nstart -> a 5  # 5°\r\na 24 -> a 0\r\n"
+    write_file("g.txt", source)
+    drawn = run_command("-f g.txt 1500")
+    units = "\u{feff}{source}".to_utf16()
+    cases: List<(List<u8>, Text)> = [
+      (units.flat_map(unit => unit.le_bytes()), source),
+      (units.flat_map(unit => unit.be_bytes()), source),
+      (source.bytes.replace("°", degree_in_windows_1252), source.replace("°", "\u{fffd}")),
+    ]
+    for (contents, printed) in cases {
+      write_file("g.txt", contents)
+      expect run_command("-f g.txt 1500") == drawn
+      expect run_command("-f g.txt --print-grammar") == CommandResult { stdout: printed }
+    }
+  })
+}
+
+test "an old code page outside a grammar's comments is refused, by its line" with scenarios {
+  with_tool(() => {
+    write_file("g.txt", concat(["# Mine\r\nstart -> a 5", degree_in_windows_1252, "\r\na 24 ->"]))
+    expect refusal("-f g.txt")
+      == "will-the-bag-hold: in the grammar, line 2: this isn't UTF-8 or UTF-16, so save the file as one of those"
+  })
+}
+
 test "a road that makes no sense is refused" with scenarios {
   with_tool(() => {
     expect refusal("100 high").contains("has to be an integer")
