@@ -88,6 +88,10 @@ can change how much seal is left to spare, since a panel may open one split a li
     tmp/main --grammar fern --print-grammar -o mine.txt
     tmp/main --grammar-file mine.txt -o window.svg
 
+Save the file as UTF-8, or as UTF-16 with a byte-order mark. Only a comment may be in an old code
+page such as Windows-1252. `--print-grammar` writes UTF-8, with U+FFFD for what it couldn't read in a
+comment. A good grammar in UTF-8 comes out byte for byte.
+
 A grammar looks like this:
 
     start -> stem -5, stem 5                  # the splits along the inner edge, and how they lean

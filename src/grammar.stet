@@ -49,6 +49,7 @@ pub table Problem | message: Str {
   bad_wobble      | "the wobble has to be a whole number of degrees from 0 to 180"
   repeated        | "\"start\" and \"wobble\" may each be given only once"
   empty_start     | "\"start\" needs at least one name after its arrow"
+  unreadable      | "this isn't UTF-8 or UTF-16, so save the file as one of those"
 }
 
 pub type Mistake = on_line(Int, Problem) | unknown_name(Int, Text) | no_start
@@ -78,8 +79,10 @@ fn parse_shoots(text: Str) -> List<Shoot> {
   if text.is_blank() { [] } else { text.split(',').map(part => parse_shoot(part)) }
 }
 
-fn parse_line(line: Str) -> Line {
-  (head, after_arrow) = line.cut('#').0.cut_text("->")
+// A comment may have any bytes, such as those of an old code page.
+fn parse_line(line: [u8]) -> Line {
+  text = line.cut('#').0.utf8() else fail Problem.unreadable
+  (head, after_arrow) = text.cut_text("->")
   match (head.words().list(), after_arrow) {
     ([], none) => :blank
     (["wobble", word], none) => {
@@ -99,14 +102,16 @@ fn parse_line(line: Str) -> Line {
   }
 }
 
-pub fn parse(source: Str) -> Grammar {
+pub fn parse(source: [u8]) -> Grammar {
   var roots: List<Shoot>? = none, wobble: Wobble? = none, rules = Map<Text, List<Rule>>()
   var first_uses = Map<Text, Int>()
 
-  // Some editors begin a file with a byte-order mark.
-  for index, text in source.trim_prefix("\u{feff}").lines() {
+  // Some editors begin a file with a byte-order mark, even if it already has one.
+  var unmarked = source
+  while unmarked.strip_prefix("\u{feff}") is some(rest) { unmarked = rest }
+  for index, bytes in unmarked.lines() {
     number = index + 1
-    line = parse_line(text) catch problem { fail Mistake.on_line(number, problem) }
+    line = parse_line(bytes) catch problem { fail Mistake.on_line(number, problem) }
     match take line {
       :blank => {}
       :wobble(degrees) => {

@@ -18,6 +18,8 @@ test "a grammar is read, with its comments and blank lines skipped" {
   expect end.length == 9 and end.shoots.is_empty()
 }
 
+expect complaint("\u{feff}\u{feff}start -> a 0\na 9 ->") == "accepted"
+
 test "every starter is well formed" { expect complaint(each(Starter.all).source) == "accepted" }
 
 test "a mistake is reported with its line" {
@@ -40,7 +42,7 @@ test "a mistake is reported with its line" {
 test "a damaged grammar is refused, or has a rule for every shoot" (position: u16, byte: u8) {
   var bytes = copy Starter.lightning.source.bytes
   bytes[Int(position) % bytes.size] = byte
-  grammar = parse(bytes.utf8_lossy()) catch _ { return }
+  grammar = parse(bytes) catch _ { return }
   expect not grammar.roots.is_empty()
   for root in grammar.roots { expect not grammar.rules_for(root.name).is_empty() }
   for _, rules in grammar.rules {

@@ -2,6 +2,7 @@ import cli
 import io
 import system
 import ./choice { PanelCount }
+import ./encoding
 import ./frost
 import ./grammar { Grammar, Starter }
 import ./road { Bend, BendCount, Height }
@@ -85,11 +86,11 @@ fn Options.most_panels(self) -> PanelCount? {
   if @road_file is none { @panels } else { @panels else usual_panel_count }
 }
 
-fn Options.grammar_source(self) -> Text {
+fn Options.grammar_source(self) -> List<u8> {
   if @grammar_file is some(file) {
-    io.read_text(file.path())
+    encoding.as_utf8(io.read(file.path()))
   } else {
-    (@grammar else :frost).source
+    (@grammar else :frost).source.bytes
   }
 }
 
@@ -118,7 +119,7 @@ fn run(options: Options) -> u8 {
 
   source = options.grammar_source()
   if options.print_grammar {
-    io.save_or_print(options.out?.path(), add => add(source))
+    io.save_or_print(options.out?.path(), add => add(source.utf8_lossy()))
     return 0
   }
 
@@ -143,7 +144,7 @@ fn main() -> u8 {
   // file.
   claim before io.save_or_print(_, _) { Options.would_overwrite_grammar returned false }
   claim before io.save_or_print(_, _) { Options.would_overwrite_road returned false }
-  claim never uses files except [io.save_or_print, io.read, io.read_text, io.is_same_file]
+  claim never uses files except [io.save_or_print, io.read, io.is_same_file]
 
   options = cli.read<Options>(program) catch e { return cli.report(e) }
   run(options) catch e {

@@ -1,5 +1,6 @@
 // Reads a road file, which has a line such as "9049 ft Stelvio Pass" for each bend.
 import unicode
+import ./encoding
 import ./road { Bend, Height }
 
 const longest_name = 40
@@ -93,12 +94,9 @@ fn parse_line(bytes: [u8]) -> Bend? {
   Bend { height: parse_height(number, unit, name), name: parse_name(name) }
 }
 
-// Windows may begin a file with a byte-order mark, which says whether it's in UTF-8 or UTF-16.
-fn as_utf8(contents: [u8]) -> List<u8> {
-  mark = contents.le16(0) else 0
-  if (mark == 0xfeff or mark == 0xfffe) and contents.size % 2 == 0 {
-    units = contents[2..].chunks(2)
-      .filter_map(pair => if mark == 0xfeff { pair.le16(0) } else { pair.be16(0) })
+// Returns the file in UTF-8, without any byte-order mark.
+fn unmarked_utf8(contents: [u8]) -> List<u8> {
+  if contents.size % 2 == 0 and encoding.utf16_units(contents) is some(units) {
     Text.from_utf16(units).into_bytes()
   } else {
     contents.strip_prefix("\u{feff}") else contents
@@ -109,7 +107,7 @@ pub fn parse(contents: [u8]) -> List<Bend> {
   claim if succeeds { result.size > 0 }
 
   var bends = List<Bend>()
-  for index, line in as_utf8(contents).lines() {
+  for index, line in unmarked_utf8(contents).lines() {
     parsed = parse_line(line) catch problem { fail Mistake.on_line(index + 1, problem) }
     if take parsed is some(bend) { bends.push(bend) }
   }
