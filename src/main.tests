@@ -113,6 +113,37 @@ test "a grammar that's wrong or missing is reported" with scenarios {
   })
 }
 
+test "--print-grammar refuses a wrong grammar just as drawing does, and writes nothing"
+    with scenarios {
+  with_tool(() => {
+    cases: List<(List<u8>, Text)> = [
+      (copy "nonsense".bytes, "line 1"),
+      (copy "start -> a 0\na 24 -> a 0\nnonsense\n".bytes, "line 3"),
+      (copy "start -> a 0".bytes, "no rule"),
+      (concat(["start -> a 5", degree_in_windows_1252]), "line 1"),
+      ([], "no line such as"),
+    ]
+    write_file("kept.txt", "precious")
+    for (contents, complaint) in cases {
+      write_file("g.txt", contents)
+      expect refusal("-f g.txt").contains(complaint)
+      for out in ["", " -o new.txt", " -o kept.txt"] {
+        expect run_command("-f g.txt --print-grammar{out}") == run_command("-f g.txt")
+      }
+    }
+
+    expect read_file("new.txt") is none and read_file("kept.txt") == "precious"
+  })
+}
+
+test "a good grammar is printed byte for byte" with scenarios {
+  with_tool(() => {
+    source = "# Lean 5° to the right\nstart -> a 5   # one root\n\na 24 -> a 0"
+    write_file("g.txt", source)
+    expect run_command("-f g.txt --print-grammar") == CommandResult { stdout: source }
+  })
+}
+
 const degree_in_windows_1252: [u8] = [0xb0]
 
 test "a grammar that was saved on Windows is drawn, and printed in UTF-8" with scenarios {
