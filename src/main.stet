@@ -146,6 +146,9 @@ fn main() -> u8 {
   claim before io.save_or_print(_, _) { Options.would_overwrite_road returned false }
   claim never uses files except [io.save_or_print, io.read, io.is_same_file]
 
+  // Nor is a window, a road or a grammar written out until the grammar is known to be good.
+  claim before io.save_or_print(_, _) { grammar.parse returned _ }
+
   options = cli.read<Options>(program) catch e { return cli.report(e) }
   run(options) catch e {
     match e {
