@@ -90,7 +90,8 @@ can change how much seal is left to spare, since a panel may open one split a li
 
 Save the file as UTF-8, or as UTF-16 with a byte-order mark. Only a comment may be in an old code
 page such as Windows-1252. `--print-grammar` writes UTF-8, with U+FFFD for what it couldn't read in a
-comment. A good grammar in UTF-8 comes out byte for byte.
+comment. A good grammar in UTF-8 comes out byte for byte, and a wrong one is refused just as it is
+when drawing.
 
 A grammar looks like this:
 
@@ -161,6 +162,8 @@ Of the command:
 - It never reads the clock, or any randomness but the seed's.
 - It writes no file until it has checked that `--out` isn't the grammar file or the road file. The
   checks themselves are only tested.
+- It saves or prints no window, road or grammar until it has accepted the grammar. Telling a good
+  grammar from a wrong one is only tested.
 
 ## What's only tested
 These are read back from the finished SVG, for the starters and for generated grammars, with bags

@@ -118,12 +118,13 @@ fn run(options: Options) -> u8 {
   }
 
   source = options.grammar_source()
+  rules = grammar.parse(source)
   if options.print_grammar {
     io.save_or_print(options.out?.path(), add => add(source.utf8_lossy()))
     return 0
   }
 
-  splits = frost.grow(grammar.parse(source), options.seed)
+  splits = frost.grow(rules, options.seed)
   trip = choice.drive_showing(options.most_panels(), options.packed_at, options.route(), splits)
   has_ridge = options.road_file is not none or trip.stops.any(stop => not stop.has_panel)
   io.save_or_print(options.out?.path(), add => if options.print_road {
