@@ -1,10 +1,7 @@
 # Notes
 
 ## Open questions
-- With `--panels 2` or `3`, the summit, the burst and the two ends may not all fit. The limit has to
-  hold, and so does rule 11, so the ends give way. If just one of them fits, it's the last bend, so
-  that the bag is seen to get home. Is that the right end to keep, and should the program say when
-  it leaves one out? It says nothing.
+None.
 
 ## Rules that must always hold
 1. Each panel keeps every branch from the one below.
@@ -50,7 +47,8 @@
   every slant. A branch that isn't grown has no shoots.
 - A branch that would double back over its parent, passing closer than 2 to where that starts, lies
   along it and isn't grown. Branches that aren't joined may pass each other at any gap.
-- A branch that gets closer than 10 to the outer edge tears through.
+- A branch that gets closer than 10 to the outer edge tears through. It's checked for crossings as
+  it's drawn, running to the outer edge.
 - If every branch has stopped, the grammar's first root starts again from the narrowest stretch,
   heading straight out, at the size that the `start` line gives it. If it would then be shorter than
   6, it runs for 6 and takes air as a branch of 6 does, and its shoots still inherit that size.
@@ -74,6 +72,8 @@
 - A name with no letters runs from left to right. In the SVG, a name that has right-to-left
   characters may have invisible marks around it.
 - `--print-grammar` doesn't read the road file.
+- With room for just one end of the road, it's the last bend. The program says nothing of an end
+  that it leaves out.
 - The car's place on its mountain goes by the whole road, including bends that have no panel.
 - The ridge spaces the bends evenly, and stretches the road's heights to fill its light. A road that
   varies by less than 100 m is stretched no more than one that varies by 100 m.

@@ -114,3 +114,7 @@ A sill should give the name as written, as the ticket "Drive a real road" asked,
   /dev/stdin, and running with standard output or error closed. Nothing was lost.
 - Drawing 10,000 panels of a log of 100,000 bends took 11 s. A grammar with 100,000 roots took 0.2 s,
   and one that forks 1,000 ways 8 s.
+
+## Since then
+The ticket "Five faults in grammars and names" fixed bugs 1 to 3, and the last two points for the
+owner above. It settled which end is kept, and how a branch tears through, as NOTES.md now says.
