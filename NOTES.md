@@ -61,7 +61,7 @@ None.
   limit of 100,000 m applies to the result.
 - A bend's line in an old code page such as Windows-1252 is refused, and a comment in one is skipped.
 - In a grammar file, bytes that can't be read are skipped in a comment, and refused anywhere else,
-  with their line. In UTF-16, that goes for half of a surrogate pair, and for an odd byte at the end.
+  with their line. In UTF-16, that goes for half of a surrogate pair, and an odd byte at the end.
 - `--print-grammar` drops a UTF-16 file's byte-order mark, and keeps a UTF-8 file's. Line endings
   stay as they are.
 - After a height with no unit, a name that looks like more of the height is refused, as README.md

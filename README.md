@@ -89,8 +89,8 @@ can change how much seal is left to spare, since a panel may open one split a li
     tmp/main --grammar-file mine.txt -o window.svg
 
 Save the file as UTF-8, or as UTF-16 with a byte-order mark. Only a comment may be in an old code
-page such as Windows-1252. `--print-grammar` writes UTF-8, with U+FFFD for what it couldn't read in a
-comment. A good grammar in UTF-8 comes out byte for byte, and a wrong one is refused just as it is
+page such as Windows-1252. `--print-grammar` writes UTF-8, with U+FFFD for what it couldn't read in
+a comment. A good grammar in UTF-8 comes out byte for byte, and a wrong one is refused just as it is
 when drawing.
 
 A grammar looks like this:
@@ -184,14 +184,15 @@ And these:
 - The ridge passes through every bend of a short road, and keeps a long log's peaks and valleys. It
   marks each bend that has a panel, the burst alone in gold, and none in ruby.
 - A name in any script stays in one piece, and the words around it keep their order. That's checked
-  against a small model of how a browser orders text, which leaves out brackets.
+  against a small model of how a browser orders text, which leaves out its rules for brackets,
+  Arabic digits and the signs around a number.
 - Lettering shrinks for a long name. Its width is an estimate, since the viewer picks the font.
 - A grammar that forks 360 ways grows in 32 MB.
 - Branches follow the grammar, end at least 5 from any older one, have no stretch in common, and
   reach the outer edge in the end. So it's only tested that the program finishes.
 - A branch may end exactly 5 from another, at any slant.
-- A branch takes air by its length once shrunk. The same tree has the same branches, and they open at
-  the same heights, however the grammar spells its lengths and sizes.
+- A branch takes air by its length once shrunk. The same tree has the same branches, and they open
+  at the same heights, however the grammar spells its lengths and sizes.
 - Every bend of an invented road is raised by the packing height, which is refused above 96,800 m.
 - Each starter typically bursts at the height given above.
 - In a tie, the older branch has the ruby.

@@ -1,5 +1,5 @@
 // Puts text in the order that a browser draws it, for tests. This is Unicode's bidirectional
-// algorithm (UAX 9), less its rules for brackets and for signs that belong to a number.
+// algorithm (UAX 9), less its rules for brackets, Arabic digits and the signs around a number.
 import unicode { Script }
 
 pub const leftward_scripts: List<Script> = [
@@ -134,7 +134,6 @@ pub fn as_drawn(text: Str, base: Direction) -> Text {
   order.map(at => copy pieces[at].drawn).join("")
 }
 
-// These are as Chromium draws them.
 expect as_drawn("𞤀𞤣 · 15 m", :rightward) == "15 · 𞤣𞤀 m"
 expect as_drawn("אב'\u{200e} · 15 m", :rightward) == "בא' · 15 m"
 expect as_drawn("\u{2067}אב 12 cd'\u{2069} · 15 m", :rightward) == "'cd 12 בא · 15 m"
