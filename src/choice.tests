@@ -2,7 +2,8 @@ import random
 import ./grammar { Starter }
 import ./samples { Factory, OwnGrammar }
 
-// Chooses as the ticket words it, by measuring every bend again for each panel.
+// Chooses as README.md words it under "Which bends get panels", by measuring every bend again for
+// each panel.
 fn slow_choice(packed_at: Height, bends: [Bend], burst: Int?, most: Int) -> List<Int> {
   heights = bends.map(bend => bend.height)
   all = List.filled_by(bends.size, at => Int(at))
@@ -48,7 +49,7 @@ fn bends_of(factory: Factory, entries: [Entry]) -> List<Bend> {
   })
 }
 
-fn panels_of(trip: Drive) -> List<Int> { trip.panel_bends().map(bend => Int(bend)) }
+fn chosen_bends(trip: Drive) -> List<Int> { trip.panel_bends().map(bend => Int(bend)) }
 
 test "the choice is the one that the slow way makes" (
   starter: Starter,
@@ -59,8 +60,8 @@ test "the choice is the one that the slow way makes" (
 ) {
   bends = bends_of(factory, entries)
   trip = drive_showing(most, factory.height, bends, frost.grow(starter.grammar(), seed))
-  expect panels_of(trip) == slow_choice(factory.height, bends, trip.burst_bend(), most)
-  expect panels_of(trip).size == min(most, bends.size)
+  expect chosen_bends(trip) == slow_choice(factory.height, bends, trip.burst_bend(), most)
+  expect chosen_bends(trip).size == min(most, bends.size)
 }
 
 test "so is the choice from a long, rough log" {
@@ -72,7 +73,7 @@ test "so is the choice from a long, rough log" {
 
   most = each(8, 60, 300)
   trip = drive_showing(most, 0, bends, frost.grow(Starter.frost.grammar(), 1))
-  expect panels_of(trip) == slow_choice(0, bends, trip.burst_bend(), most)
+  expect chosen_bends(trip) == slow_choice(0, bends, trip.burst_bend(), most)
 }
 
 test "four panels are enough to see any drive set out and arrive" (
@@ -81,7 +82,7 @@ test "four panels are enough to see any drive set out and arrive" (
   entries: Entries,
 ) {
   bends = bends_of(factory, entries)
-  panels = panels_of(drive_showing(4, factory.height, bends, frost.grow(starter.grammar(), 1)))
+  panels = chosen_bends(drive_showing(4, factory.height, bends, frost.grow(starter.grammar(), 1)))
   expect panels.first() == 0 and panels.last() == bends.size - 1
 }
 

@@ -1,9 +1,5 @@
 import ./grammar { Starter }
-import ./samples { Factory, OwnGrammar, drive_along }
-
-fn drive_with(starter: Starter, seed: Int, heights: [Height]) -> Drive {
-  drive_along(0, heights, frost.grow(starter.grammar(), seed))
-}
+import ./samples { Factory, OwnGrammar, drive_along, drive_with }
 
 fn counts(heights: [Height]) -> List<Int> {
   drive_with(:frost, 1, heights).stops.map(stop => Int(stop.branch_count))

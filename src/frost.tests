@@ -1,7 +1,7 @@
 import tasks
 import ./grammar { Length, Percent, Starter, Turn, Wobble }
 import ./ruler { distance }
-import ./samples { Name, OwnGrammar }
+import ./samples { Fork, Forks, Name, OwnGrammar }
 
 // Says whether all of one branch is closer than `gap` to another, give or take a float's error.
 fn is_under(branch: Branch, cover: Branch, gap: F64) -> Bool {
@@ -50,9 +50,7 @@ test "a starter grows like frost" (starter: Starter, seed: Int) {
   expect_frost(grow(starter.grammar(), seed))
 }
 
-data Fork { turn: Turn, size: Percent }
-type Forks = List<Fork> where it.size <= 3
-
+// This grammar has just one rule, so every fork follows that, whatever its name.
 test "any grammar reaches the outer edge" (
   root: Fork,
   length: Length,
@@ -270,7 +268,7 @@ fn spelled(own: OwnGrammar, this: Spelling, other: Spelling) -> Text {
   source
 }
 
-fn spelled_shoots(forks: [samples.Fork], parent: Name?, this: Spelling, other: Spelling) -> Text {
+fn spelled_shoots(forks: [Fork], parent: Name?, this: Spelling, other: Spelling) -> Text {
   shoots = forks.map(fork => {
     here = (parent.map(name => this.of(name)) else 1) * other.of(fork.name)
     there = (parent.map(name => other.of(name)) else 1) * this.of(fork.name)

@@ -10,6 +10,9 @@ pub fn svg_of(trip: Drive, has_ridge: Bool = false) -> Text {
   bytes.into_text() else panic("SVG is text")
 }
 
+// Returns the panels of a drive's window, from the bottom up.
+pub fn panels_of(trip: Drive) -> List<Text> { groups(svg_of(trip), "panel") }
+
 pub fn between(text: Str, before: Str, after: Str) -> Text {
   (text.cut_text(before).1 else panic("no {before}")).cut_text(after).0
 }

@@ -1,7 +1,7 @@
 // Grammars and roads for tests to generate.
 import ./drive { Drive }
 import ./frost { Split }
-import ./grammar { Grammar, Length, Percent, Turn, Wobble }
+import ./grammar { Grammar, Length, Percent, Starter, Turn, Wobble }
 import ./road { Height }
 
 pub type Name = a | b
@@ -44,6 +44,7 @@ pub table Rise | meters: Int {
   hilltop      | 520
   slope        | 1_400
   ridge        | 2_200
+  brink        | 2_700
   pass         | 2_900
   summit       | 4_500
   orbit        | 80_000
@@ -58,4 +59,9 @@ pub fn Factory.road(self, rises: [Rise]) -> List<Height> {
 // Drives a road that's given as heights alone, with a panel for every bend.
 pub fn drive_along(packed_at: Height, heights: [Height], splits: [Split]) -> Drive {
   drive.along(packed_at, road.unnamed(heights), heights.map(_ => true), splits)
+}
+
+// Does the same with the splits that a starter grows.
+pub fn drive_with(starter: Starter, seed: Int, heights: [Height], packed_at: Height = 0) -> Drive {
+  drive_along(packed_at, heights, frost.grow(starter.grammar(), seed))
 }

@@ -2,9 +2,9 @@
 import ./frost
 import ./glass { Glass }
 import ./grammar { Grammar, Starter }
-import ./picture { Pane }
+import ./picture { Pane, panels_of }
 import ./road { Height }
-import ./samples { Factory, OwnGrammar, Rises, drive_along }
+import ./samples { Factory, OwnGrammar, Rises, drive_along, drive_with }
 
 // The SVG has tenths, so a corner moves by up to 0.071. This allows for a point and for an edge.
 const rounding = 0.15
@@ -122,16 +122,12 @@ fn expect_divided(below: [Pane], above: [Pane], new_branches: [List<Spot>]) {
   }
 }
 
-fn panels_of(grammar: Grammar, seed: Int, packed_at: Height, heights: [Height]) -> List<Text> {
-  trip = drive_along(packed_at, heights, frost.grow(grammar, seed))
-  picture.groups(picture.svg_of(trip), "panel")
-}
-
 fn expect_leadwork(grammar: Grammar, seed: Int, packed_at: Height, heights: [Height]) {
-  var below = picture.seal_panes(panels_of(grammar, seed, 0, [0])[0]), branch_count = 0
-  trip = drive_along(packed_at, heights, frost.grow(grammar, seed))
+  splits = frost.grow(grammar, seed)
+  var below = picture.seal_panes(panels_of(drive_along(0, [0], splits))[0]), branch_count = 0
+  trip = drive_along(packed_at, heights, splits)
   var light = SealLight()
-  for bend, panel in picture.groups(picture.svg_of(trip), "panel") {
+  for bend, panel in panels_of(trip) {
     _ = light.draw(trip.stops[bend], trip.branches_at(bend))
     (above, branches) = (picture.seal_panes(panel), picture.branches(panel))
     expect_glazed(above, light.glass)
@@ -170,7 +166,7 @@ test "no glass is lost where the rounding of many panes adds up" {
 }
 
 test "the window goes from calm blues to ever smaller, hotter panes" {
-  glazings = panels_of(each(Starter.all).grammar(), 1, 0, [0, 700, 1_400, 2_100])
+  glazings = panels_of(drive_with(each(Starter.all), 1, [0, 700, 1_400, 2_100]))
     .map(panel => picture.seal_panes(panel))
   expect glazings[0].all(pane => pane.glass is :cobalt | :sapphire | :azure)
   hot_counts = glazings.map(glazing => glazing.count(pane => pane.glass is :gold | :amber | :flame))
@@ -182,7 +178,8 @@ test "the window goes from calm blues to ever smaller, hotter panes" {
 }
 
 test "a ruby near a side of the seal isn't drawn on the stone" {
-  panels = panels_of(grammar.parse("start -> a {each(-80, 80)}\na 238 ->"), 1, 0, [6_000])
+  splits = frost.grow(grammar.parse("start -> a {each(-80, 80)}\na 238 ->"), 1)
+  panels = panels_of(drive_along(0, [6_000], splits))
   paths = panels.flat_map(panel => picture.group(panel, "sliver").lines()[1..].map(picture.corners))
   expect paths.any(path => path.any(corner => corner.x < 5.0 or corner.x > 475.0))
   for path in paths { expect path.all(corner => 0.0 <= corner.x <= 480.0) }

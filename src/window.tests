@@ -2,15 +2,11 @@
 import unicode
 import ./frost
 import ./grammar { Grammar, Starter }
-import ./picture { between, corners, group, groups, svg_of }
+import ./picture { between, corners, group, groups, panels_of, svg_of }
 import ./road { Height }
-import ./samples { Factory, OwnGrammar, Rises, drive_along }
+import ./samples { Factory, OwnGrammar, Rises, drive_along, drive_with }
 import ./shape { Spot }
 import ./viewer
-
-fn drive_with(starter: Starter, seed: Int, heights: [Height]) -> Drive {
-  drive_along(0, heights, frost.grow(starter.grammar(), seed))
-}
 
 const outer_edge = 40.0
 const inner_edge = 280.0
@@ -92,21 +88,9 @@ fn expect_rules(grammar: Grammar, seed: Int, packed_at: Height, heights: [Height
   )
 }
 
-// Few heights, so that dips and ties are common.
-table Bend | height: Height {
-  shore    | 0
-  hill     | 500
-  slope    | 1_400
-  ridge    | 2_200
-  pass     | 2_700
-  summit   | 4_500
-}
-
-type Bends = List<Bend> where 1 <= it.size <= 5
-
-test "the picture keeps the rules" (starter: Starter, seed: Int, bends: Bends) {
+test "the picture keeps the rules" (starter: Starter, seed: Int, rises: Rises) {
   set_time_limit(120s)
-  expect_rules(starter.grammar(), seed, 0, bends.map(bend => bend.height))
+  expect_rules(starter.grammar(), seed, 0, Factory.harbor.road(rises))
 }
 
 test "the picture keeps the rules for any grammar, wherever the bag was packed" (
@@ -125,7 +109,7 @@ test "the picture keeps the rules at the most extreme heights" {
 }
 
 test "the window is read from the bottom" {
-  panels = groups(svg_of(drive_with(:frost, 1, [1_000, 3_000])), "panel")
+  panels = panels_of(drive_with(:frost, 1, [1_000, 3_000]))
   expect panels[0].contains("Bend 1  ·  1,000 m  ·  897 hPa")
   expect panels[1].contains("Bend 2  ·  3,000 m  ·  703 hPa")
   tops = panels.map(panel => between(panel, "translate(80 ", ")").to_int() else panic("no top"))
@@ -276,10 +260,6 @@ test "the rose, the panels, the ridge and the plaques are all on the page, and n
   expect picture.are_on_top(group(svg, "head"), ["rose", "verdict"])
 }
 
-fn panels_of(packed_at: Height, heights: [Height]) -> List<Text> {
-  groups(svg_of(drive_along(packed_at, heights, frost.grow(Starter.fern.grammar(), 1))), "panel")
-}
-
 // Returns the sky's darkness, as how much red its glass lacks.
 fn darkness(panel: Str) -> Int {
   picture.sky(panel).0.sum(pane => 255 - Int(pane.glass.rgb >> 16))
@@ -291,7 +271,7 @@ test "higher up, the bag is plumper, the car is farther up and the air is thinne
 ) {
   set_time_limit(120s)
   heights = factory.road(rises)
-  panels = panels_of(factory.height, heights)
+  panels = panels_of(drive_with(:fern, 1, heights, packed_at: factory.height))
   girths = panels.map(picture.girth)
   cars = panels.map(picture.car_y)
   skies = panels.map(panel => (darkness(panel), picture.sky(panel).1))
@@ -313,7 +293,7 @@ test "higher up, the bag is plumper, the car is farther up and the air is thinne
 }
 
 test "each bend of a steady climb shows" {
-  panels = panels_of(0, [0, 400, 800, 1_200, 1_600, 2_000])
+  panels = panels_of(drive_with(:fern, 1, [0, 400, 800, 1_200, 1_600, 2_000]))
   for at in 1..panels.size {
     expect picture.car_y(panels[at]) < picture.car_y(panels[at - 1])
     expect darkness(panels[at]) > darkness(panels[at - 1])
@@ -324,8 +304,8 @@ test "each bend of a steady climb shows" {
 }
 
 test "the bag shows how far it has climbed, and the sky how high it is" {
-  from_the_sea = panels_of(0, [0, 1_000, 2_000])
-  from_a_town = panels_of(1_000, [1_000, 2_000])
+  from_the_sea = panels_of(drive_with(:fern, 1, [0, 1_000, 2_000]))
+  from_a_town = panels_of(drive_with(:fern, 1, [1_000, 2_000], packed_at: 1_000))
   for at, panel in from_a_town {
     expect picture.girth(panel) is not none
     expect picture.girth(panel) == picture.girth(from_the_sea[at])
@@ -335,7 +315,7 @@ test "the bag shows how far it has climbed, and the sky how high it is" {
 
 // The niches are drawn last, so one that overlapped the seal could hide the ruby.
 test "a panel's three lights stand side by side" {
-  panel = panels_of(0, [1_000])[0]
+  panel = panels_of(drive_with(:fern, 1, [1_000]))[0]
   starts = ["mountain", "seal", "shrine"].map(class => between(group(panel, class), "'", "'"))
   expect starts
     == ["translate(0 0) scale(1)", "translate(180 0) scale(1)", "translate(672 0) scale(1)"]
@@ -345,7 +325,7 @@ test "a panel's three lights stand side by side" {
 }
 
 test "most of the chips below the seal have flown once the bag bursts" {
-  chip_counts = panels_of(0, [0, 8_849]).map(panel => {
+  chip_counts = panels_of(drive_with(:fern, 1, [0, 8_849])).map(panel => {
     lemons = group(panel, "seal").lines().filter(line => line.contains("url(#lemon"))
     lemons.count(line => corners(line).all(corner => corner.y > inner_edge))
   })
