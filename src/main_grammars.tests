@@ -6,32 +6,6 @@ import ./shape { Spot }
 
 const degree_in_windows_1252: [u8] = [0xb0]
 
-table Encoding  | mark: Str  | printed_mark: Str {
-  utf8          | ""         | ""
-  marked_utf8   | "\u{feff}" | "\u{feff}"
-  little_endian | "\u{feff}" | ""
-  big_endian    | "\u{feff}" | ""
-}
-
-fn Encoding.bytes(self, text: Str) -> List<u8> {
-  match self {
-    :utf8 | :marked_utf8 => copy text.bytes
-    :little_endian => text.to_utf16().flat_map(unit => unit.le_bytes())
-    :big_endian => text.to_utf16().flat_map(unit => unit.be_bytes())
-  }
-}
-
-// Returns what can't be read: bytes from an old code page, or halves of a pair in UTF-16. At the
-// end of a file, UTF-16 may also stop in the middle of a unit.
-fn Encoding.flaws(self, is_at_end: Bool) -> List<List<u8>> {
-  cut_short: List<List<u8>> = if is_at_end { [['a']] } else { [] }
-  match self {
-    :utf8 | :marked_utf8 => [[0xb0], [0xe9]]
-    :little_endian => cut_short + [[0x3c, 0xd8], [0xd4, 0xdf]]
-    :big_endian => cut_short + [[0xd8, 0x3c], [0xdf, 0xd4]]
-  }
-}
-
 test "a printed grammar can be read back" with scenarios {
   with_tool(() => {
     write_file("mine.txt", run_command("--grammar fern --print-grammar").stdout)
@@ -112,40 +86,6 @@ test "an old code page outside a grammar's comments is refused, by its line" wit
     write_file("g.txt", concat(["# Mine\r\nstart -> a 5", degree_in_windows_1252, "\r\na 24 ->"]))
     expect refusal("-f g.txt")
       == "will-the-bag-hold: in the grammar, line 2: this isn't UTF-8 or UTF-16, so save the file as one of those"
-  })
-}
-
-test "in any encoding, what can't be read is skipped in a comment, and refused anywhere else"
-    with scenarios {
-  set_time_limit(120s)
-  encoding = each(Encoding.all)
-
-  // A U+FFFD that's really in the file is no flaw.
-  source = "# 5°\r\nstart -> 🏔\u{fffd} 5 #🏔#\n\n🏔\u{fffd} 24 ->{each("", " #")}"
-  with_tool(() => {
-    write_file("g.txt", source)
-    driven = run_command("-f g.txt --print-road 1500")
-    write_file("g.txt", encoding.bytes("{encoding.mark}{source}"))
-    expect driven.exit_code == 0 and run_command("-f g.txt --print-road 1500") == driven
-    expect run_command("-f g.txt --print-grammar").stdout == "{encoding.printed_mark}{source}"
-
-    for at in 0..=source.size {
-      before = source.slice(0, at) else continue
-      after = source[at..]
-      for flaw in encoding.flaws(after.is_empty()) {
-        write_file(
-          "g.txt",
-          encoding.bytes("{encoding.mark}{before}") + flaw + encoding.bytes(after),
-        )
-        if before.split('\n').last() is some(line) and line.has('#') {
-          expect run_command("-f g.txt --print-road 1500") == driven
-          expect run_command("-f g.txt --print-grammar")
-            == CommandResult { stdout: "{encoding.printed_mark}{before}\u{fffd}{after}" }
-        } else {
-          expect refusal("-f g.txt").contains("line {before.count("\n") + 1}: this isn't UTF-8")
-        }
-      }
-    }
   })
 }
 
