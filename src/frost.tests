@@ -317,6 +317,14 @@ test "a length that ends in a half is rounded up, however it's spelled" {
   expect tips_of("start -> a 0 {each("50%\na 63", "70%\na 45")} ->")[0] == (240, 32)
 }
 
+// README.md gives this as a limit.
+test "very short branches lose a small lean, or double it" {
+  expect tips_of("start -> a 4\na 6 -> a 0").last() == (240, 240)
+  expect tips_of("start -> a 5\na 6 -> a 0").last() == (279, 240)
+  expect tips_of("start -> a 4\na 240 ->") == [(257, 240)]
+  expect tips_of("start -> a 5\na 240 ->") == [(261, 240)]
+}
+
 test "the last sliver of seal tears through" {
   expect tips_of("start -> a 0\na 230 ->") == [(240, 230), (240, 240)]
   expect tips_of("start -> a 0\na 231 ->") == [(240, 240)]

@@ -74,6 +74,15 @@ test "the window is of the road, seed, grammar and packing height that were aske
   })
 }
 
+test "the longest dedication keeps its full size" with scenarios {
+  with_tool(() => {
+    write_file("g.txt", "start -> a 0\na 24 -> a 0\n")
+    svg = run_command("-f g.txt --packed-at -100000 --seed {Int.min_value()} 0").stdout
+    expect picture.group(svg, "dedication")
+      .contains("font-size='21' fill='#15121a' stroke='none'>Packed at -100,000 m  ·  a grammar")
+  })
+}
+
 test "a grammar is saved where --out says, and a file that can't be written is reported"
     with scenarios {
   with_tool(() => {
@@ -89,7 +98,8 @@ test "a grammar is saved where --out says, and a file that can't be written is r
 test "the grammar file is never overwritten" with scenarios {
   with_tool(() => {
     write_file("mine.txt", "precious")
-    expect refusal("-f mine.txt -o ./mine.txt").contains("would overwrite")
+    expect refusal("-f mine.txt -o ./mine.txt")
+      .ends_with("--out would overwrite the grammar file (see --help)")
     expect refusal("-f mine.txt -o mine.txt --print-grammar").contains("would overwrite")
     expect read_file("mine.txt") == "precious"
   })
@@ -98,8 +108,23 @@ test "the grammar file is never overwritten" with scenarios {
 test "the road file is never overwritten" with scenarios {
   with_tool(() => {
     write_file("r.txt", "913 Prato\n")
-    expect refusal("--road r.txt -o ./r.txt").contains("--out")
+    expect refusal("--road r.txt -o ./r.txt")
+      .ends_with("--out would overwrite the --road file (see --help)")
     expect refusal("--road r.txt -o r.txt --print-grammar").contains("--out")
     expect read_file("r.txt") == "913 Prato\n"
+  })
+}
+
+test "the grammar is checked before the road file is read, and printed without it" with scenarios {
+  with_tool(() => {
+    write_file("r.txt", "Prato\n")
+    write_file("g.txt", "start -> a 0\na 24 -> b 0\n")
+    expect refusal("--road r.txt -f g.txt").contains("in the grammar, line 2")
+    expect refusal("--road g.txt -f g.txt -o g.txt").ends_with("the grammar file (see --help)")
+
+    source = "start -> a 0\na 24 -> a 0\n"
+    write_file("g.txt", source)
+    expect run_command("--road gone.txt -f g.txt --print-grammar")
+      == CommandResult { stdout: source }
   })
 }

@@ -87,6 +87,11 @@ test "with too few panels, the start and then the finish give way to the summit 
     expect itinerary_of(pass, "--panels 2", verdict) == "2600 m\n2758 m\n"
     expect itinerary_of("600 Out\n2000\n600 Home\n", "--panels 2") == "2000 m\n600 m Home\n"
 
+    expect run_command("--panels 3 --print-road 900 2600 2758 1225") == CommandResult {
+      stdout: "2600 m\n2758 m\n1225 m\n",
+      stderr: "The bag burst at bend 2 of 4, at 2,600 m.\n",
+    }
+
     // An end that's also the summit or the burst takes only one panel.
     expect itinerary_of("2000\n100 Coast\n1900\n", "--panels 2") == "2000 m\n1900 m\n"
     expect itinerary_of("2600\n2758\n100 Coast\n900\n", "--panels 3", "The bag burst at bend 1")

@@ -10,6 +10,11 @@ test "the road is given, or invented" with scenarios {
     expect run_command("-400 5000").stderr == "The bag burst at bend 2 of 2, at 5,000 m.\n"
     expect run_command("--packed-at 5000 5000").stderr
       == "The bag held, with 100% of its seal to spare.\n"
+    expect run_command("--packed-at 1600 --print-road 1600 400 1600") == CommandResult {
+      stdout: "1600 m\n400 m\n1600 m\n",
+      stderr: "The bag held, with 100% of its seal to spare.\n",
+    }
+
     expect story(run_command("--bends 9 --packed-at -9000").stdout)
       == story_of(Starter.frost.source, 1, -9_000, road.invent(1, 9, -9_000))
     expect run_command("").stdout.count("class='panel'") == 6
@@ -83,6 +88,14 @@ test "a road file that's wrong, missing or not the only road is refused, and not
     }
 
     expect read_file("w.svg") is none
+  })
+}
+
+test "a dot in a height is always a decimal point" with scenarios {
+  with_tool(() => {
+    verdict = "The bag held, with 100% of its seal to spare."
+    expect itinerary_of("2.758 m Stilfser Joch\n", "--packed-at 3", verdict)
+      == "3 m Stilfser Joch\n"
   })
 }
 

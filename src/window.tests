@@ -160,6 +160,12 @@ test "lettering shrinks for a long name, and only then" {
   }
 }
 
+test "a long verdict shrinks only in a window that has the ridge" {
+  trip = drive_with(:frost, 1, List.filled(99, Height(0)) + [100_000])
+  expect font_size(group(svg_of(trip, has_ridge: false), "verdict")) == 29.0
+  expect font_size(group(svg_of(trip, has_ridge: true), "verdict")) == 28.0
+}
+
 test "the spaces in a name show as they were written" {
   for strip in strips_naming("Far   up") {
     expect between(strip, " xml:space='preserve'>", "<").contains("Far   up")
