@@ -11,6 +11,7 @@ import ./rose
 import ./scenery
 import ./seal_light { SealLight }
 import ./shape { Polygon, rectangle, spot }
+import ./direction
 
 const width = 1_000.0
 
@@ -82,7 +83,7 @@ fn panel(drive: Drive, bend: Size, edit light: SealLight) -> Sheet {
     spot(inner_width - niche_width, 0.0),
   )
   border.sides(edit sheet, 0.0, inner_width, 0.0, panel_height)
-  place = if stop.name is some(name) { lettering.set_apart(name) } else { "Bend {bend + 1}" }
+  place = if stop.name is some(name) { direction.set_apart(name) } else { "Bend {bend + 1}" }
   words = "{place}  ·  {stop.height.with_commas()} m  ·  {road.pressure_label(stop.height)}"
   sill = inscription(words, sill_height, shrink: true, name: place)
   sheet.place("sill", sill, spot(0.0, seal_light.height + mullion))
@@ -116,7 +117,7 @@ fn head(drive: Drive, seed: Int, has_ridge: Bool) -> Sheet {
 
   // Only a window with a ridge can have a name or a very long road, and the others never shrink.
   name = if drive.burst_bend() is some(bend) { drive.stops[bend].name else "" } else { "" }
-  words = drive.verdict_with(lettering.in_one_piece)
+  words = drive.verdict_with(direction.in_one_piece)
   verdict = inscription(words, verdict_height, shrink: has_ridge, name: name)
   sheet.place("verdict", verdict, spot(margin, verdict_top))
   sheet
