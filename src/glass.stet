@@ -106,19 +106,13 @@ pub fn Sheet.outline(edit self, polygon: [Spot], width: F64) {
 // Paints words that are centered on `at`. A run of spaces shows as one, unless `keeps_spaces`.
 pub fn Sheet.letter(edit self, words: Str, at: Spot, size: F64, keeps_spaces: Bool = false) {
   (x, y) = (at.x.round_to(1), (at.y + size * 0.34).round_to(1))
-  @svg.add(
-    if keeps_spaces {
-      """
-        <text x='{x}' y='{y}' font-size='{size}' fill='{lead_color}' stroke='none' xml:space='preserve'>{words}</text>
 
-        """
-    } else {
-      """
-        <text x='{x}' y='{y}' font-size='{size}' fill='{lead_color}' stroke='none'>{words}</text>
+  // None leaves the attribute out.
+  spacing: Literal? = if keeps_spaces { "preserve" } else { none }
+  @svg.add("""
+    <text x='{x}' y='{y}' font-size='{size}' fill='{lead_color}' stroke='none' xml:space='{spacing}'>{words}</text>
 
-        """
-    }
-  )
+    """)
 }
 
 // Adds another sheet as a named group, with its origin at `at`.
