@@ -94,10 +94,10 @@ fn Options.grammar_source(self) -> List<u8> {
   }
 }
 
-// Returns the words at the foot of the window, which say how it was made.
-fn Options.dedication(self) -> Text {
+// Returns the phrases at the foot of the window, which say how it was made.
+fn Options.dedication(self) -> List<Text> {
   name = if @grammar_file is none { (@grammar else :frost).name } else { "a grammar of your own" }
-  "Packed at {@packed_at.with_commas()} m  ·  {name}  ·  seed {@seed}"
+  ["Packed at {@packed_at.with_commas()} m", name, "seed {@seed}"]
 }
 
 fn Options.would_overwrite_grammar(self) -> Bool {

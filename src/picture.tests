@@ -6,7 +6,7 @@ import ./window
 
 pub fn svg_of(trip: Drive, has_ridge: Bool = false) -> Text {
   var bytes = List<u8>()
-  window.draw(trip, 1, "a test", has_ridge, piece => bytes.extend(piece))
+  window.draw(trip, 1, ["a test"], has_ridge, piece => bytes.extend(piece))
   bytes.into_text() else panic("SVG is text")
 }
 

@@ -4,14 +4,12 @@ import ./bag
 import ./border
 import ./drive { Drive }
 import ./glass { Sheet }
-import ./lettering
+import ./inscription { sill_height, title_height, verdict_height }
 import ./ridge
-import ./road
 import ./rose
 import ./scenery
 import ./seal_light { SealLight }
 import ./shape { Polygon, rectangle, spot }
-import ./direction
 
 const width = 1_000.0
 
@@ -20,7 +18,6 @@ const margin = 80.0
 const inner_width = width - 2.0 * margin
 
 const mullion = 12.0
-const sill_height = 34.0
 const panel_height = seal_light.height + sill_height + 2.0 * mullion
 const niche_width = (inner_width - seal_light.width) / 2.0 - mullion
 const ridge_height = ridge.height + mullion
@@ -30,28 +27,6 @@ const foot_height = 150.0
 // The pointed arch of the head, inside the border.
 const arch_top = 84.0
 const arch_radius = 620.0
-
-const title_height = 64.0
-const verdict_height = 46.0
-
-// Returns a strip of white glass across the window, with words painted on it. If they `shrink`,
-// it's only as far as they have to. `name` is any name among them, whose spaces have to show as
-// written.
-fn inscription(words: Str, height: F64, shrink: Bool = false, name: Str = "") -> Sheet {
-  var sheet = Sheet()
-  strip = rectangle(0.0, 0.0, inner_width, height)
-  sheet.pane(strip, :pearl)
-  sheet.outline(strip, 4.0)
-  usual = (height * 0.62).round()
-  size = if shrink {
-    lettering.fitted_size(words, usual, inner_width - 2.0 * mullion)
-  } else {
-    usual
-  }
-
-  sheet.letter(words, shape.middle(strip), size, keeps_spaces: name.contains("  "))
-  sheet
-}
 
 // Returns a side light: a scene under a pointed arch, with green glass in the corners above it.
 fn niche(scene_in: fn(Polygon) -> Sheet) -> Sheet {
@@ -83,14 +58,11 @@ fn panel(drive: Drive, bend: Size, edit light: SealLight) -> Sheet {
     spot(inner_width - niche_width, 0.0),
   )
   border.sides(edit sheet, 0.0, inner_width, 0.0, panel_height)
-  place = if stop.name is some(name) { direction.set_apart(name) } else { "Bend {bend + 1}" }
-  words = "{place}  ·  {stop.height.with_commas()} m  ·  {road.pressure_label(stop.height)}"
-  sill = inscription(words, sill_height, shrink: true, name: place)
-  sheet.place("sill", sill, spot(0.0, seal_light.height + mullion))
+  sheet.place("sill", inscription.sill(stop, bend), spot(0.0, seal_light.height + mullion))
   sheet
 }
 
-fn head(drive: Drive, seed: Int, has_ridge: Bool) -> Sheet {
+fn head(drive: Drive, seed: Int, verdict: Sheet) -> Sheet {
   // The rose tells the truth.
   claim rose.enthroned.calls.size == if drive.burst_bend() is none { 1 } else { 0 }
   claim rose.golden_tree.calls.size == if drive.burst_bend() is none { 0 } else { 1 }
@@ -114,17 +86,18 @@ fn head(drive: Drive, seed: Int, has_ridge: Bool) -> Sheet {
 
   flower = if drive.burst_bend() is none { rose.enthroned() } else { rose.golden_tree(seed) }
   sheet.place("rose", flower, spot(width / 2.0, arch_bottom - rose.radius - 4.0))
-
-  // Only a window with a ridge can have a name or a very long road, and the others never shrink.
-  name = if drive.burst_bend() is some(bend) { drive.stops[bend].name else "" } else { "" }
-  words = drive.verdict_with(direction.in_one_piece)
-  verdict = inscription(words, verdict_height, shrink: has_ridge, name: name)
   sheet.place("verdict", verdict, spot(margin, verdict_top))
   sheet
 }
 
 // Passes the SVG to `add` a panel at a time, from the bottom up, since a long road makes a lot.
-pub fn draw<E>(drive: Drive, seed: Int, dedication: Str, has_ridge: Bool, add: fn([u8]) fails E) {
+pub fn draw<E>(
+  drive: Drive,
+  seed: Int,
+  dedication: [Text],
+  has_ridge: Bool,
+  add: fn([u8]) fails E,
+) {
   bends = drive.panel_bends()
   below_panels = head_height + F64(bends.size) * panel_height
   foot = below_panels + if has_ridge { ridge_height } else { 0.0 }
@@ -140,10 +113,10 @@ pub fn draw<E>(drive: Drive, seed: Int, dedication: Str, has_ridge: Bool, add: f
     """)
 
   var frame = Sheet()
-  frame.place("title", inscription("WILL THE BAG HOLD", title_height), spot(margin, foot))
+  frame.place("title", inscription.title(), spot(margin, foot))
   frame.place(
     "dedication",
-    inscription(dedication, sill_height),
+    inscription.dedication(dedication),
     spot(margin, foot + title_height + mullion),
   )
   border.sides(
@@ -158,7 +131,10 @@ pub fn draw<E>(drive: Drive, seed: Int, dedication: Str, has_ridge: Bool, add: f
     border.sides(edit frame, margin, width - margin, below_panels, foot)
   }
 
-  frame.place("head", head(drive, seed, has_ridge), spot(0.0, 0.0))
+  // Every window with a name has the ridge. In the others, the verdict keeps its full size even if
+  // a road of many bends makes it long, as --bends 10000 does.
+  verdict = inscription.verdict(drive, if has_ridge { :shrink_to_fit } else { :full_size })
+  frame.place("head", head(drive, seed, verdict), spot(0.0, 0.0))
   add(frame.svg.xml())
   var light = SealLight()
   for row, bend in bends {
