@@ -1,6 +1,7 @@
 // The small grammar by which splits fork. grammars/frost.txt explains how to write one.
 //
 // Every rule draws one branch before it forks, so no grammar can loop without growing.
+import ./encoding
 
 const frost_source: Str = embed "grammars/frost.txt"
 const fern_source: Str = embed "grammars/fern.txt"
@@ -102,14 +103,10 @@ fn parse_line(line: [u8]) -> Line {
   }
 }
 
-pub fn parse(source: [u8]) -> Grammar {
+pub fn parse(contents: [u8]) -> Grammar {
   var roots: List<Shoot>? = none, wobble: Wobble? = none, rules = Map<Text, List<Rule>>()
   var first_uses = Map<Text, Int>()
-
-  // Some editors begin a file with a byte-order mark, even if it already has one.
-  var unmarked = source
-  while unmarked.strip_prefix("\u{feff}") is some(rest) { unmarked = rest }
-  for index, bytes in unmarked.lines() {
+  for index, bytes in encoding.decode(contents, :grammar).lines() {
     number = index + 1
     line = parse_line(bytes) catch problem { fail Mistake.on_line(number, problem) }
     match take line {

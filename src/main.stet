@@ -88,7 +88,7 @@ fn Options.most_panels(self) -> PanelCount? {
 
 fn Options.grammar_source(self) -> List<u8> {
   if @grammar_file is some(file) {
-    encoding.as_utf8(io.read(file.path()))
+    io.read(file.path())
   } else {
     (@grammar else :frost).source.bytes
   }
@@ -120,7 +120,7 @@ fn run(options: Options) -> u8 {
   source = options.grammar_source()
   rules = grammar.parse(source)
   if options.print_grammar {
-    io.save_or_print(options.out?.path(), add => add(source.utf8_lossy()))
+    io.save_or_print(options.out?.path(), add => add(encoding.printable(source, :grammar)))
     return 0
   }
 

@@ -94,20 +94,11 @@ fn parse_line(bytes: [u8]) -> Bend? {
   Bend { height: parse_height(number, unit, name), name: parse_name(name) }
 }
 
-// Returns the file in UTF-8, without any byte-order mark.
-fn unmarked_utf8(contents: [u8]) -> List<u8> {
-  if contents.size % 2 == 0 and encoding.utf16_units(contents) is some(units) {
-    Text.from_utf16(units).into_bytes()
-  } else {
-    contents.strip_prefix("\u{feff}") else contents
-  }
-}
-
 pub fn parse(contents: [u8]) -> List<Bend> {
   claim if succeeds { result.size > 0 }
 
   var bends = List<Bend>()
-  for index, line in unmarked_utf8(contents).lines() {
+  for index, line in encoding.decode(contents, :road).lines() {
     parsed = parse_line(line) catch problem { fail Mistake.on_line(index + 1, problem) }
     if take parsed is some(bend) { bends.push(bend) }
   }
