@@ -2,8 +2,8 @@
 // The road plays no part here. It only decides how many of them open.
 import random
 import ./grammar { Grammar, Rule, Shoot }
-import ./scale { Scale }
 import ./seal { Across, Branch, Outward, Point }
+import ./shrinkage { Shrinkage }
 
 // What it takes to pry open one unit of a branch's length. A bag from sea level bursts at about
 // 2,700 m.
@@ -64,10 +64,15 @@ spec fn stands_clear(splits: [Split], at: Int) -> Bool {
   }
 }
 
-// The end of a split, which is about to run on. Its heading is in degrees clockwise from outward.
-// Its length is how far it runs before that's rounded or cut at the outer edge, and its size is
-// what its shoots inherit.
-type Tip { at: Point, heading: F64, length: F64, size: Scale, pascals: Pascals, rule: read Rule }
+// The end of a split, which is about to run on.
+type Tip {
+  at: Point,
+  heading: F64,          // in degrees clockwise from outward
+  length: F64,           // how far it runs, before that's rounded or cut at the outer edge
+  pascals: Pascals,      // the push at which it runs
+  shoots: [Shoot],       // what it then forks into
+  shrinkage: Shrinkage,  // what those inherit
+}
 
 type Frost { grammar: read Grammar, rng: random.Rng, tips: Heap<Tip>, splits: List<Split> }
 
@@ -112,40 +117,48 @@ fn blocks(older: Branch, branch: Branch) -> Bool {
   older.passes_closer_than(clearance, branch.to) or (older.meets(branch) and not is_joined)
 }
 
-// Adds a tip that follows one of the shoot's rules. The crimp is uneven, so some stretches take
-// more air than others, and the lead passes from branch to branch.
-fn Frost.add_tip(
+// The seed picks among the rules that have the shoot's name.
+fn pick_rule(grammar: Grammar, shoot: Shoot, edit rng: random.Rng) -> read Rule {
+  from grammar
+
+  rules = grammar.rules_for(shoot.name)
+  rules[rng.below(rules.size)]
+}
+
+// Returns how much more push it takes to open a branch this long. The crimp is uneven, so some
+// stretches take more air than others, and the lead passes from branch to branch.
+fn pick_effort(length: F64, edit rng: random.Rng) -> Pascals {
+  toughness = 0.35 + 1.3 * rng.float()
+  length * toughness * pascals_per_unit
+}
+
+// Adds a tip for a shoot, which springs from a parent with this end, heading, shrinkage and push.
+fn Frost.sprout(
   edit self,
   shoot: Shoot,
   at: Point,
   heading: F64,
-  inherited: Scale,
+  inherited: Shrinkage,
   pascals: Pascals,
-  shortest: Int = 0,
 ) {
   claim if are_waiting(old @tips.items(), @splits) and can_follow(@splits, at, pascals) {
     are_waiting(@tips.items(), @splits)
   }
 
-  rules = @grammar.rules_for(shoot.name)
-  rule = rules[@rng.below(rules.size)]
-  size = inherited.of_shoot(shoot.size, rule.length)
-  length = max(size.shrunken_length(), F64(shortest))
-  toughness = 0.35 + 1.3 * @rng.float()
-  effort: Pascals = length * toughness * pascals_per_unit
-  @tips.push(Tip { at, heading, length, size, pascals: pascals + effort, rule }, is_weaker)
-}
-
-fn Frost.add_shoot(
-  edit self,
-  shoot: Shoot,
-  at: Point,
-  heading: F64,
-  size: Scale,
-  pascals: Pascals,
-) {
   stray = F64(@grammar.wobble) * (2.0 * @rng.float() - 1.0)
-  @add_tip(shoot, at, heading + F64(shoot.turn) + stray, size, pascals)
+  rule = pick_rule(@grammar, shoot, edit @rng)
+  shrinkage = inherited.of_shoot(shoot.size, rule.length)
+  length = shrinkage.shrunken_length()
+  tip = Tip {
+    at,
+    heading: heading + F64(shoot.turn) + stray,
+    length,
+    pascals: pascals + pick_effort(length, edit @rng),
+    shoots: rule.shoots,
+    shrinkage,
+  }
+
+  @tips.push(tip, is_weaker)
 }
 
 fn Frost.add_roots(edit self) {
@@ -155,7 +168,7 @@ fn Frost.add_roots(edit self) {
   roots = @grammar.roots
   for index, root in roots {
     x = seal.width * (2 * index + 1) / (2 * roots.size)
-    @add_shoot(root, Point { x, y: 0 }, 0.0, Scale.full(), 0.0)
+    @sprout(root, Point { x, y: 0 }, 0.0, Shrinkage.unshrunk(), 0.0)
   }
 }
 
@@ -163,9 +176,22 @@ fn Frost.add_roots(edit self) {
 // straight out. Nothing can be in its way there: that point is clear of the sides, and no branch
 // that joins it is shorter than the clearance. So the splits reach the outer edge in the end.
 fn Frost.start_again(edit self) {
-  weakest = seal.narrowest(@splits.map(split => split.branch))
-  pascals = @splits.last()?.pascals else 0.0
-  @add_tip(@grammar.roots[0], weakest, 0.0, Scale.full(), pascals, shortest: shortest_restart)
+  root = @grammar.roots[0]
+  rule = pick_rule(@grammar, root, edit @rng)
+  shrinkage = Shrinkage.unshrunk().of_shoot(root.size, rule.length)
+
+  // Only the root itself is lengthened, and not its shoots.
+  length = max(shrinkage.shrunken_length(), F64(shortest_restart))
+  tip = Tip {
+    at: seal.narrowest(@splits.map(split => split.branch)),
+    heading: 0.0,
+    length,
+    pascals: (@splits.last()?.pascals else 0.0) + pick_effort(length, edit @rng),
+    shoots: rule.shoots,
+    shrinkage,
+  }
+
+  @tips.push(tip, is_weaker)
 }
 
 // Returns the splits in order, up to the first that touches the outer edge.
@@ -202,10 +228,10 @@ pub fn grow(grammar: Grammar, seed: Int) -> List<Split> {
     if frost.splits.any(split => blocks(split.branch, branch)) { continue }
     frost.splits.push(Split { branch, pascals: tip.pascals })
     if branch.to.y == seal.depth { return frost.splits }
-    for shoot in tip.rule.shoots {
+    for shoot in tip.shoots {
       invariant are_waiting(frost.tips.items(), frost.splits)
 
-      frost.add_shoot(shoot, branch.to, tip.heading, tip.size, tip.pascals)
+      frost.sprout(shoot, branch.to, tip.heading, tip.shrinkage, tip.pascals)
     }
   }
 }

@@ -4,15 +4,18 @@ test "a length that has shrunk twice is the float that's nearest to the true one
   parent_length: Length,
   length: Length,
 ) {
-  expect Scale.full().of_shoot(first, parent_length).of_shoot(second, length).shrunken_length()
+  expect Shrinkage.unshrunk()
+      .of_shoot(first, parent_length)
+      .of_shoot(second, length)
+      .shrunken_length()
     == F64(length * first * second) / 10_000.0
 }
 
 test "a length stays true down the longest line of shrinking shoots" {
   length: Length = each(6, 239, 240)
-  var scale = Scale.full()
+  var shrinkage = Shrinkage.unshrunk()
   for generation in 1..=400 {
-    scale = scale.of_shoot(99, length)
-    expect (scale.shrunken_length() - F64(length) * 0.99.powi(generation)).abs() < 1e-9
+    shrinkage = shrinkage.of_shoot(99, length)
+    expect (shrinkage.shrunken_length() - F64(length) * 0.99.powi(generation)).abs() < 1e-9
   }
 }
