@@ -78,6 +78,9 @@ spec fn is_due(split: Split, packed_at: Height, height: Height) -> Bool {
 // Says that a climb to this height takes the open splits from `before` to `after`. It leaves none
 // shut that's due, and opens none that isn't, with one exception. If none is due and it may open
 // one early, it opens the next alone, provided that it's due within 350 m and isn't the last.
+//
+// It writes out 350 and 100,000, and doesn't use `head_start` or `road.edge_of_space`. If it shared
+// a constant with the code, a slip in that would change both, and the proof would still pass.
 spec fn is_pried(
   splits: [Split],
   before: Int,

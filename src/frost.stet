@@ -1,5 +1,8 @@
 // Works out every split that a seal has in it, in the order that rising pressure would open them.
 // The road plays no part here. It only decides how many of them open.
+//
+// The specs and claims here write out 5, 2 and 10, and don't use the constants below. If they
+// shared a constant with the code, a slip in it would change both, and the proof would still pass.
 import random
 import ./grammar { Grammar, Rule, Shoot }
 import ./seal { Across, Branch, Outward, Point }
@@ -95,13 +98,19 @@ fn Tip.branch(self) -> Branch? {
   if @length <= F64(clearance) { return none }
   across = @length * @heading.to_radians().sin()
   outward = @length * @heading.to_radians().cos()
+
+  // A branch that would pass the outer edge is cut where it crosses that.
   seal_left = F64(seal.depth - @at.y)
-  x = F64(@at.x) + if outward > seal_left { across * seal_left / outward } else { across }
+  is_cut = outward > seal_left
+  x = F64(@at.x) + if is_cut { across * seal_left / outward } else { across }
   y = try (F64(@at.y) + outward).round().to_int()
   if y < clearance { return none }
+
+  // One that stops just short of that edge tears through, and ends on it too, at the same x.
+  tears_through = y > seal.depth - thinnest_seal
   to = Point {
     x: try Across.of(try x.round().to_int()),
-    y: if y > seal.depth - thinnest_seal { seal.depth } else { Outward(y) },
+    y: if tears_through { seal.depth } else { Outward(y) },
   }
 
   if not clearance <= to.x <= seal.width - clearance { return none }
