@@ -25,43 +25,6 @@ pub fn Drive.panel_bends(self) -> List<Size> {
 // Returns the bend at which the bag burst, counting from 0, or none if it held.
 pub fn Drive.burst_bend(self) -> Int? { @stops.find_where(stop => stop.has_burst()) }
 
-// Returns how far a bend is from the drive's lowest point to its highest, from 0 to 1.
-pub fn Drive.climbed(self, bend: Size) -> F64 {
-  var lowest = @packed_at, highest = @packed_at
-  for stop in @stops {
-    lowest = min(lowest, stop.height)
-    highest = max(highest, stop.height)
-  }
-
-  if lowest == highest { 0.0 } else { F64(@stops[bend].height - lowest) / F64(highest - lowest) }
-}
-
-pub fn Drive.verdict(self) -> Text { @verdict_with(name => name) }
-
-// Returns the verdict, with any name as `write_name` gives it.
-pub fn Drive.verdict_with(self, write_name: fn(Str) -> Text) -> Text {
-  if @burst_bend() is some(bend) {
-    place = @stops[bend].name.map(name => write_name(name)) else "bend {bend + 1} of {@stops.size}"
-    "The bag burst at {place}, at {@stops[bend].height.with_commas()} m"
-  } else {
-    left = seal.depth - seal.narrowest(@branches).y
-    "The bag held, with {left * 100 / seal.depth}% of its seal to spare"
-  }
-}
-
-// Returns a line such as "2758 m Stelvio Pass" for each bend that has a panel.
-pub fn Drive.itinerary(self) -> Text {
-  var lines = ""
-  for stop in @stops {
-    if not stop.has_panel { continue }
-    lines.add(
-      if stop.name is some(name) { "{stop.height} m {name}\n" } else { "{stop.height} m\n" }
-    )
-  }
-
-  lines
-}
-
 spec fn is_new_height(packed_at: Int, bends: [Bend], bend: Int) -> Bool {
   bends[bend].height > packed_at
     and every earlier in 0..bend { bends[bend].height > bends[earlier].height }

@@ -60,28 +60,6 @@ test "a long split keeps several panels waiting" {
     == [0, 0, 0, 1]
 }
 
-test "the verdict names the bend, or what's left of the seal" {
-  expect drive_with(:frost, 1, [0]).verdict() == "The bag held, with 100% of its seal to spare"
-  expect drive_with(:frost, 1, [10, 5_000, 20]).verdict()
-    == "The bag burst at bend 2 of 3, at 5,000 m"
-}
-
-test "the verdict gives the name of the bend where the bag burst, if it has one" {
-  splits = frost.grow(Starter.frost.grammar(), 1)
-  town = Bend { height: 913, name: "Prato" }
-  expect along(0, [town, Bend { height: 2_758, name: "Stelvio Pass" }], [true, true], splits)
-      .verdict()
-    == "The bag burst at Stelvio Pass, at 2,758 m"
-  expect along(0, [town, Bend { height: 2_758 }], [true, true], splits).verdict()
-    == "The bag burst at bend 2 of 2, at 2,758 m"
-}
-
-test "the climb is measured from the lowest point, even on a flat road" {
-  dipping = drive_with(:frost, 1, [100, -100, 300])
-  expect [0, 1, 2].map(bend => dipping.climbed(bend)) == [0.5, 0.0, 1.0]
-  expect drive_with(:frost, 1, [0]).climbed(0) == 0.0
-}
-
 test "a thousand tiny steps don't burst the bag on a hill" {
   expect drive_with(:frost, 1, List.filled_by(1_000, step => Height(step))).burst_bend() is none
 }

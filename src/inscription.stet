@@ -5,6 +5,7 @@ import ./drive { Drive, Stop }
 import ./glass { Sheet }
 import ./road
 import ./shape
+import ./wording
 
 // A strip is as wide as the window is inside its border.
 const width = 840.0
@@ -69,5 +70,5 @@ pub fn sill(stop: Stop, bend: Size) -> Sheet {
 }
 
 pub fn verdict(drive: Drive, fit: Fit) -> Sheet {
-  strip([drive.verdict_with(direction.in_one_piece)], verdict_height, fit)
+  strip([wording.verdict_with(drive, direction.in_one_piece)], verdict_height, fit)
 }

@@ -8,6 +8,7 @@ import ./grammar { Grammar, Starter }
 import ./road { Bend, BendCount, Height }
 import ./road_file
 import ./window
+import ./wording
 
 const program: Literal = "will-the-bag-hold"
 const usual_bend_count = 6
@@ -128,12 +129,12 @@ fn run(options: Options) -> u8 {
   trip = choice.drive_showing(options.most_panels(), options.packed_at, options.route(), splits)
   has_ridge = options.road_file is not none or trip.stops.any(stop => not stop.has_panel)
   io.save_or_print(options.out?.path(), add => if options.print_road {
-    add(trip.itinerary())
+    add(wording.itinerary(trip))
   } else {
     window.draw(trip, options.seed, options.dedication(), has_ridge, add)
   })
 
-  io.print_error("{trip.verdict()}.")
+  io.print_error("{wording.verdict(trip)}.")
   0
 }
 

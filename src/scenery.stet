@@ -1,4 +1,5 @@
 // The mountain niche. The car climbs the switchbacks, the far peaks sink, and the sky darkens.
+import ./drive { Drive }
 import ./glass { Glass, Sheet }
 import ./road { Height }
 import ./shape { Spot, overlap, spot }
@@ -91,6 +92,18 @@ fn mountain(edit sheet: Sheet, arch: [Spot]) {
   }
 }
 
+// Returns how far a bend is from the drive's lowest point to its highest, from 0 to 1.
+pub fn share_climbed(drive: Drive, bend: Size) -> F64 {
+  var lowest = drive.packed_at, highest = drive.packed_at
+  for stop in drive.stops {
+    lowest = min(lowest, stop.height)
+    highest = max(highest, stop.height)
+  }
+
+  if lowest == highest { return 0.0 }
+  F64(drive.stops[bend].height - lowest) / F64(highest - lowest)
+}
+
 // Returns the leg of the road that the car is on, and where, as `climbed` runs from 0 to 1.
 fn car_position(climbed: F64) -> (Int, Spot) {
   legs = switchbacks.size - 1
@@ -118,7 +131,7 @@ fn car(edit sheet: Sheet, at: Spot, facing: F64) {
   }
 }
 
-// `climbed` is how far this bend is from the drive's lowest point to its highest, from 0 to 1.
+// `climbed` comes from `share_climbed`.
 pub fn draw(arch: [Spot], height: Height, climbed: F64) -> Sheet {
   var sheet = Sheet()
   sky(edit sheet, arch, height)

@@ -44,7 +44,7 @@ fn panel(drive: Drive, bend: Size, edit light: SealLight) -> Sheet {
   stop = drive.stops[bend]
   seal_left = (inner_width - seal_light.width) / 2.0
   sheet.place("seal", light.draw(stop, drive.branches_at(bend)), spot(seal_left, 0.0))
-  climbed = drive.climbed(bend)
+  climbed = scenery.share_climbed(drive, bend)
   sheet.place("mountain", niche(arch => scenery.draw(arch, stop.height, climbed)), spot(0.0, 0.0))
   state: bag.State = if stop.has_burst() {
     :torn
