@@ -1,6 +1,7 @@
 // Chooses the bends that get panels.
-import ./drive { Drive }
+import ./drive
 import ./frost { Split }
+import ./record { Drive }
 import ./road { Bend, Height }
 
 // There's always room for the summit and the burst.

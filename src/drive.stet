@@ -1,112 +1,10 @@
-// What becomes of the seal, bend by bend. The window shows just what's decided here.
+// Works out what becomes of the seal, bend by bend.
 import ./frost { Split }
+import ./record { Drive, Stop }
 import ./road { Bend, Height }
-import ./seal { Branch, Point, is_narrowest, touches_outer_edge }
+import ./seal { is_narrowest, touches_outer_edge }
 
-// The seal at one bend. It has the first `branch_count` of the drive's branches.
-pub data Stop { height: Height, name: Text?, has_panel: Bool, branch_count: Size, narrowest: Point }
-
-pub fn Stop.has_burst(self) -> Bool { @narrowest.y == seal.depth }
-
-pub data Drive { packed_at: Height, branches: List<Branch>, stops: List<Stop> }
-
-pub fn Drive.branches_at(self, bend: Size) -> [Branch] { @branches[..@stops[bend].branch_count] }
-
-// Returns the bends that have panels, in the road's order.
-pub fn Drive.panel_bends(self) -> List<Size> {
-  var bends = List<Size>()
-  for bend, stop in @stops {
-    if stop.has_panel { bends.push(bend) }
-  }
-
-  bends
-}
-
-// Returns the bend at which the bag burst, counting from 0, or none if it held.
-pub fn Drive.burst_bend(self) -> Int? { @stops.find_where(stop => stop.has_burst()) }
-
-spec fn is_new_height(packed_at: Int, bends: [Bend], bend: Int) -> Bool {
-  bends[bend].height > packed_at
-    and every earlier in 0..bend { bends[bend].height > bends[earlier].height }
-}
-
-spec fn count_below(stops: [Stop], bend: Int) -> Int {
-  if bend == 0 { 0 } else { stops[bend - 1].branch_count }
-}
-
-spec fn is_due(split: Split, packed_at: Height, height: Height) -> Bool {
-  split.pascals <= push(packed_at, height)
-}
-
-// Says that a climb to this height takes the open splits from `before` to `after`. It leaves none
-// shut that's due, and opens none that isn't, with one exception. If none is due and it may open
-// one early, it opens the next alone, provided that it's due within 350 m and isn't the last.
-//
-// It writes out 350 and 100,000, and doesn't use `head_start` or `road.edge_of_space`. If it shared
-// a constant with the code, a slip in that would change both, and the proof would still pass.
-spec fn is_pried(
-  splits: [Split],
-  before: Int,
-  after: Int,
-  packed_at: Height,
-  height: Height,
-  may_open_early: Bool,
-) -> Bool {
-  if not 0 <= before <= after <= splits.size { return false }
-  opens_early = may_open_early
-    and before < splits.size - 1
-    and not is_due(splits[before], packed_at, height)
-    and is_due(splits[before], packed_at, min(height + 350, 100_000))
-  if opens_early { return after == before + 1 }
-  every at in before..splits.size { is_due(splits[at], packed_at, height) == (at < after) }
-}
-
-// Says that a panel below this bend shows just so many splits, or that there are none to show.
-spec fn is_shown_below(stops: [Stop], bend: Int, count: Int) -> Bool {
-  count == 0 or any below in 0..bend {
-    stops[below].has_panel and stops[below].branch_count == count
-  }
-}
-
-// Branches grow only at a new height with the bag still whole, and there by just the right amount.
-spec fn grows_as_it_should(
-  packed_at: Height,
-  bends: [Bend],
-  splits: [Split],
-  stops: [Stop],
-  bend: Int,
-) -> Bool {
-  (before, after) = (count_below(stops, bend), stops[bend].branch_count)
-  was_whole = bend == 0 or not stops[bend - 1].has_burst()
-  if was_whole and is_new_height(packed_at, bends, bend) {
-    may_open_early = stops[bend].has_panel and is_shown_below(stops, bend, before)
-    is_pried(splits, before, after, packed_at, bends[bend].height, may_open_early)
-  } else {
-    after == before
-  }
-}
-
-spec fn is_too_high(packed_at: Height, bends: [Bend], splits: [Split], bend: Int) -> Bool {
-  is_new_height(packed_at, bends, bend)
-    and is_due(splits[splits.size - 1], packed_at, bends[bend].height)
-}
-
-// Says that `count` open splits include all that are due at any new height among the first bends.
-spec fn has_all_due(
-  packed_at: Height,
-  bends: [Bend],
-  splits: [Split],
-  passed: Int,
-  count: Int,
-) -> Bool {
-  every bend in 0..passed {
-    if is_new_height(packed_at, bends, bend) {
-      every at, split in splits {
-        if is_due(split, packed_at, bends[bend].height) { at < count }
-      }
-    }
-  }
-}
+part drive_specs, drive_proofs
 
 // Returns how much harder the air inside pushes than the air outside, in pascals.
 fn push(packed_at: Height, height: Height) -> F64 {
@@ -247,56 +145,4 @@ pub fn along(packed_at: Height, bends: [Bend], has_panel: [Bool], splits: [Split
   }
 
   Drive { packed_at, branches: branches[..open], stops }
-}
-
-// Returns the first bend that's as high as any.
-pub spec fn summit_of(bends: [Bend]) -> Int {
-  require bends.size > 0
-  claim 0 <= result < bends.size
-  claim every bend in bends { bend.height <= bends[result].height }
-  claim every earlier in 0..result { bends[earlier].height < bends[result].height }
-
-  last = bends.size - 1
-  if last == 0 { return 0 }
-  so_far = summit_of(bends[..last])
-  if bends[last].height > bends[so_far].height { last } else { so_far }
-}
-
-// Whether the bag holds depends on how high the road goes, and not on its bends. Every road ends as
-// it would if it went straight to its summit.
-pub proof fn only_the_summit_matters(
-  packed_at: Height,
-  bends: [Bend],
-  has_panel: [Bool],
-  summit: Bend,
-  splits: [Split],
-) {
-  require frost.ends_in_a_breach(splits) and road.air_thins() and has_panel.size == bends.size
-  require (any bend in bends { bend.height == summit.height })
-    and every bend in bends { bend.height <= summit.height }
-
-  claim (along(packed_at, bends, has_panel, splits).burst_bend() is none)
-    == (along(packed_at, [summit], [true], splits).burst_bend() is none)
-
-  top = summit_of(bends)
-  prove bends[top].height == summit.height
-  prove every bend in bends {
-    push(packed_at, bend.height) <= push(packed_at, summit.height)
-  }
-
-  prove is_too_high(packed_at, bends, splits, top) == is_too_high(packed_at, [summit], splits, 0)
-}
-
-// Whether and where the bag bursts never depends on which bends get panels.
-pub proof fn panels_never_move_the_burst(
-  packed_at: Height,
-  bends: [Bend],
-  these: [Bool],
-  those: [Bool],
-  splits: [Split],
-) {
-  require frost.ends_in_a_breach(splits) and these.size == bends.size and those.size == bends.size
-
-  claim along(packed_at, bends, these, splits).burst_bend()
-    == along(packed_at, bends, those, splits).burst_bend()
 }

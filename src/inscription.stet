@@ -1,8 +1,8 @@
 // The strips of white glass that run across the window, and the words that are painted on them.
 import unicode
 import ./direction
-import ./drive { Drive, Stop }
 import ./glass { Sheet }
+import ./record { Drive, Stop }
 import ./road
 import ./shape
 import ./wording

@@ -1,6 +1,6 @@
 // Reads a finished SVG back, for tests. It relies on each tag having a line of its own.
-import ./drive { Drive }
 import ./glass { Glass }
+import ./record { Drive }
 import ./shape { Spot, spot }
 import ./window
 

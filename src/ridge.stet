@@ -1,6 +1,6 @@
 // The wide light above the title: the whole road from left to right, as a mountain ridge.
-import ./drive { Drive, Stop }
 import ./glass { Glass, Sheet }
+import ./record { Drive, Stop }
 import ./road { Height }
 import ./scenery
 import ./shape { Polygon, Spot, rectangle, spot }

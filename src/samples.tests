@@ -1,7 +1,8 @@
 // Grammars and roads for tests to generate.
-import ./drive { Drive }
+import ./drive
 import ./frost { Split }
 import ./grammar { Grammar, Length, Percent, Starter, Turn, Wobble }
+import ./record { Drive }
 import ./road { Height }
 
 pub type Name = a | b

@@ -1,6 +1,6 @@
 // The mountain niche. The car climbs the switchbacks, the far peaks sink, and the sky darkens.
-import ./drive { Drive }
 import ./glass { Glass, Sheet }
+import ./record { Drive }
 import ./road { Height }
 import ./shape { Spot, overlap, spot }
 

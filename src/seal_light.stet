@@ -1,8 +1,8 @@
 // The middle light of a panel: the seal from close up, with the open air above and the bag below.
 import ./bag
-import ./drive { Stop }
 import ./glass { Sheet }
 import ./panes
+import ./record { Stop }
 import ./seal { Branch, Point }
 import ./shape { Polygon, Spot, diamond, rectangle, spot }
 

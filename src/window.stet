@@ -2,9 +2,9 @@
 // chosen bend, and the rose on top.
 import ./bag
 import ./border
-import ./drive { Drive }
 import ./glass { Sheet }
 import ./inscription { sill_height, title_height, verdict_height }
+import ./record { Drive }
 import ./ridge
 import ./rose
 import ./scenery

@@ -1,5 +1,6 @@
 // These tests read the rules back from the finished SVG, which the claims don't reach.
 import unicode
+import ./drive
 import ./frost
 import ./grammar { Grammar, Starter }
 import ./picture { between, corners, group, groups, panels_of, svg_of }

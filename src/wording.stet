@@ -1,5 +1,5 @@
 // Puts a drive into words.
-import ./drive { Drive }
+import ./record { Drive }
 import ./seal
 
 pub fn verdict(drive: Drive) -> Text { verdict_with(drive, name => name) }

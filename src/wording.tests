@@ -1,3 +1,4 @@
+import ./drive
 import ./frost
 import ./grammar { Starter }
 import ./road { Bend }
