@@ -77,11 +77,8 @@ pub fn along(packed_at: Height, bends: [Bend], has_panel: [Bool], splits: [Split
   // The rose window and the verdict agree with the top panel.
   claim (result.burst_bend() is not none) == touches_outer_edge(result.branches)
 
-  // The bag bursts exactly if a new height is enough for the last split, whatever opened early.
-  claim (result.burst_bend() is not none)
-    == any bend in 0..bends.size { is_too_high(packed_at, bends, splits, bend) }
-
-  // It bursts at the first such height, wherever the panels are.
+  // The bag bursts at the first new height that's enough for the last split, wherever the panels
+  // are, and it never mends.
   claim every bend, stop in result.stops {
     stop.has_burst()
       == any earlier in 0..bend + 1 { is_too_high(packed_at, bends, splits, earlier) }
@@ -92,11 +89,7 @@ pub fn along(packed_at: Height, bends: [Bend], has_panel: [Bool], splits: [Split
     has_all_due(packed_at, bends, splits, bend + 1, stop.branch_count)
   }
 
-  // A burst bag never mends, and a bag that's never carried above where it was packed is unharmed.
-  claim every bend in 1..bends.size {
-    if result.stops[bend - 1].has_burst() { result.stops[bend].has_burst() }
-  }
-
+  // A bag that's never carried above where it was packed is unharmed.
   claim if bends.all(bend => bend.height <= packed_at) { result.branches.is_empty() }
 
   branches = splits.map(split => split.branch)
