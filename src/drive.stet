@@ -2,7 +2,7 @@
 import ./frost { Split }
 import ./record { Drive, Stop }
 import ./road { Bend, Height }
-import ./seal { is_narrowest, touches_outer_edge }
+import ./seal { Branch, is_narrowest, touches_outer_edge }
 
 part drive_specs, drive_proofs
 
@@ -41,48 +41,25 @@ pub fn along(packed_at: Height, bends: [Bend], has_panel: [Bool], splits: [Split
   require has_panel.size == bends.size
   proved require frost.ends_in_a_breach(splits)
 
-  // There's a stop for each bend, and the last has all of the drive's branches.
-  claim result.stops.size == bends.size
-  claim every bend, stop in result.stops {
-    stop.height == bends[bend].height
-      and stop.name == bends[bend].name
-      and stop.has_panel == has_panel[bend]
-  }
+  // The record is of this bag, this road and this seal.
+  claim result.packed_at == packed_at
+  claim has_every_bend(result.stops, bends, has_panel)
+  claim has_the_first_splits(result, splits)
 
-  claim result.branches.size == count_below(result.stops, bends.size)
-
-  // The drive is of this bag and this seal.
-  claim result.packed_at == packed_at and result.branches.size <= splits.size
-  claim every at, branch in result.branches { branch == splits[at].branch }
-
-  // Each panel keeps every branch from the one below.
-  claim every bend, stop in result.stops {
-    count_below(result.stops, bend) <= stop.branch_count <= result.branches.size
-  }
-
-  // Branches grow only when the road reaches a new height.
+  // Each panel keeps every branch from the one below, and branches grow only at a new height.
+  claim keeps_every_branch(result)
   claim every bend in 0..bends.size {
     grows_as_it_should(packed_at, bends, splits, result.stops, bend)
   }
 
-  // The ruby is at the narrowest stretch, and the bag has burst exactly if a branch is through.
-  claim every stop in result.stops {
-    is_narrowest(stop.narrowest, result.branches[..stop.branch_count])
-  }
-
-  claim every stop in result.stops {
-    stop.has_burst() == touches_outer_edge(result.branches[..stop.branch_count])
-  }
-
-  // The rose window and the verdict agree with the top panel.
+  // The ruby is at the narrowest stretch, and the bag has burst exactly if a branch is through. The
+  // rose window and the verdict agree with the top panel.
+  claim every stop in result.stops { agrees_with(stop, result.branches[..stop.branch_count]) }
   claim (result.burst_bend() is not none) == touches_outer_edge(result.branches)
 
   // The bag bursts at the first new height that's enough for the last split, wherever the panels
   // are, and it never mends.
-  claim every bend, stop in result.stops {
-    stop.has_burst()
-      == any earlier in 0..bend + 1 { is_too_high(packed_at, bends, splits, earlier) }
-  }
+  claim bursts_once_too_high(packed_at, bends, splits, result.stops)
 
   // No bend lacks a split that was due at a new height so far, whether or not that has a panel.
   claim every bend, stop in result.stops {

@@ -10,6 +10,32 @@ spec fn count_below(stops: [Stop], bend: Int) -> Int {
   if bend == 0 { 0 } else { stops[bend - 1].branch_count }
 }
 
+spec fn has_every_bend(stops: [Stop], bends: [Bend], has_panel: [Bool]) -> Bool {
+  stops.size == bends.size and every bend, stop in stops {
+    stop.height == bends[bend].height
+      and stop.name == bends[bend].name
+      and stop.has_panel == has_panel[bend]
+  }
+}
+
+// Says that a drive's branches are those of the first splits, and that its last stop has them all.
+spec fn has_the_first_splits(trip: Drive, splits: [Split]) -> Bool {
+  trip.branches.size == count_below(trip.stops, trip.stops.size)
+    and trip.branches.size <= splits.size
+    and every at, branch in trip.branches { branch == splits[at].branch }
+}
+
+spec fn keeps_every_branch(trip: Drive) -> Bool {
+  every bend, stop in trip.stops {
+    count_below(trip.stops, bend) <= stop.branch_count <= trip.branches.size
+  }
+}
+
+// Says that a stop has its narrowest stretch, and any burst, just as these branches do.
+spec fn agrees_with(stop: Stop, branches: [Branch]) -> Bool {
+  is_narrowest(stop.narrowest, branches) and stop.has_burst() == touches_outer_edge(branches)
+}
+
 spec fn is_due(split: Split, packed_at: Height, height: Height) -> Bool {
   split.pascals <= push(packed_at, height)
 }
@@ -65,6 +91,19 @@ spec fn grows_as_it_should(
 spec fn is_too_high(packed_at: Height, bends: [Bend], splits: [Split], bend: Int) -> Bool {
   is_new_height(packed_at, bends, bend)
     and is_due(splits[splits.size - 1], packed_at, bends[bend].height)
+}
+
+// Says that a stop has burst exactly if it or an earlier bend was too high.
+spec fn bursts_once_too_high(
+  packed_at: Height,
+  bends: [Bend],
+  splits: [Split],
+  stops: [Stop],
+) -> Bool {
+  every bend, stop in stops {
+    stop.has_burst()
+      == any earlier in 0..bend + 1 { is_too_high(packed_at, bends, splits, earlier) }
+  }
 }
 
 // Says that `count` open splits include all that are due at any new height among the first bends.
