@@ -51,7 +51,7 @@ Options is cli.Cli {
   grammar_file as "-f --grammar-file FILE"
 }
 
-fn Options.road(self) -> List<Height> {
+fn Options.given_or_invented_heights(self) -> List<Height> {
   require not @print_grammar and @road_file is none
 
   // Heights that were given are kept. An invented road ends at its highest, from 2,300 to 3,200 m
@@ -72,13 +72,14 @@ fn Options.road(self) -> List<Height> {
   }
 }
 
-fn Options.route(self) -> List<Bend> {
+// Returns the road to drive, from its file or else from heights alone.
+fn Options.load_bends(self) -> List<Bend> {
   require not @print_grammar
 
   if @road_file is some(file) {
     road_file.parse(io.read(file.path()))
   } else {
-    road.unnamed(@road())
+    road.unnamed(@given_or_invented_heights())
   }
 }
 
@@ -101,21 +102,24 @@ fn Options.dedication(self) -> List<Text> {
   ["Packed at {@packed_at.with_commas()} m", name, "seed {@seed}"]
 }
 
-fn Options.would_overwrite_grammar(self) -> Bool {
-  @out is some(out) and @grammar_file is some(file) and io.is_same_file(out.path(), file.path())
+// The files that are read, which --out may not name.
+table Input    | refusal: LogLine {
+  grammar_file | "--out would overwrite the grammar file"
+  road_file    | "--out would overwrite the --road file"
 }
 
-fn Options.would_overwrite_road(self) -> Bool {
-  @out is some(out) and @road_file is some(file) and io.is_same_file(out.path(), file.path())
+fn Options.would_overwrite(self, input: Input) -> Bool {
+  named = match input {
+    :grammar_file => @grammar_file
+    :road_file => @road_file
+  }
+
+  @out is some(out) and named is some(file) and io.is_same_file(out.path(), file.path())
 }
 
 fn run(options: Options) -> u8 {
-  if options.would_overwrite_grammar() {
-    return cli.report(cli.invalid(program, "--out would overwrite the grammar file"))
-  }
-
-  if options.would_overwrite_road() {
-    return cli.report(cli.invalid(program, "--out would overwrite the --road file"))
+  for input in Input.all {
+    if options.would_overwrite(input) { return cli.report(cli.invalid(program, input.refusal)) }
   }
 
   source = options.grammar_source()
@@ -126,7 +130,8 @@ fn run(options: Options) -> u8 {
   }
 
   splits = frost.grow(rules, options.seed)
-  trip = choice.drive_showing(options.most_panels(), options.packed_at, options.route(), splits)
+  trip =
+    choice.drive_showing(options.most_panels(), options.packed_at, options.load_bends(), splits)
   has_ridge = options.road_file is not none or trip.stops.any(stop => not stop.has_panel)
   io.save_or_print(options.out?.path(), add => if options.print_road {
     add(wording.itinerary(trip))
@@ -144,8 +149,11 @@ fn main() -> u8 {
 
   // No file is written, in any way, until --out is known not to be the grammar file or the road
   // file.
-  claim before io.save_or_print(_, _) { Options.would_overwrite_grammar returned false }
-  claim before io.save_or_print(_, _) { Options.would_overwrite_road returned false }
+  claim before io.save_or_print(_, _) {
+    Options.would_overwrite(input: :grammar_file) returned false
+  }
+
+  claim before io.save_or_print(_, _) { Options.would_overwrite(input: :road_file) returned false }
   claim never uses files except [io.save_or_print, io.read, io.is_same_file]
 
   // Nor is a window, a road or a grammar written out until the grammar is known to be good.
