@@ -73,8 +73,8 @@ type Tip {
   heading: F64,          // in degrees clockwise from outward
   length: F64,           // how far it runs, before that's rounded or cut at the outer edge
   pascals: Pascals,      // the push at which it runs
-  shoots: [Shoot],       // what it then forks into
-  shrinkage: Shrinkage,  // what those inherit
+  rule: read Rule,       // the rule whose shoots it then forks into
+  shrinkage: Shrinkage,  // what those shoots inherit
 }
 
 type Frost { grammar: read Grammar, rng: random.Rng, tips: Heap<Tip>, splits: List<Split> }
@@ -106,11 +106,11 @@ fn Tip.branch(self) -> Branch? {
   y = try (F64(@at.y) + outward).round().to_int()
   if y < clearance { return none }
 
-  // One that stops just short of that edge tears through, and ends on it too, at the same x.
-  tears_through = y > seal.depth - thinnest_seal
+  // One that stops just short tears through, at the same x. Both kinds end on the outer edge.
+  is_through = y > seal.depth - thinnest_seal
   to = Point {
     x: try Across.of(try x.round().to_int()),
-    y: if tears_through { seal.depth } else { Outward(y) },
+    y: if is_through { seal.depth } else { Outward(y) },
   }
 
   if not clearance <= to.x <= seal.width - clearance { return none }
@@ -163,7 +163,7 @@ fn Frost.sprout(
     heading: heading + F64(shoot.turn) + stray,
     length,
     pascals: pascals + pick_effort(length, edit @rng),
-    shoots: rule.shoots,
+    rule,
     shrinkage,
   }
 
@@ -196,7 +196,7 @@ fn Frost.start_again(edit self) {
     heading: 0.0,
     length,
     pascals: (@splits.last()?.pascals else 0.0) + pick_effort(length, edit @rng),
-    shoots: rule.shoots,
+    rule,
     shrinkage,
   }
 
@@ -237,7 +237,7 @@ pub fn grow(grammar: Grammar, seed: Int) -> List<Split> {
     if frost.splits.any(split => blocks(split.branch, branch)) { continue }
     frost.splits.push(Split { branch, pascals: tip.pascals })
     if branch.to.y == seal.depth { return frost.splits }
-    for shoot in tip.shoots {
+    for shoot in tip.rule.shoots {
       invariant are_waiting(frost.tips.items(), frost.splits)
 
       frost.sprout(shoot, branch.to, tip.heading, tip.shrinkage, tip.pascals)
