@@ -74,11 +74,11 @@
 - In either kind of file, bytes that can't be read, such as those of an old code page, are skipped
   in a comment, and refused anywhere else, with their line.
 - In a grammar, that goes for half of a UTF-16 surrogate pair, and for an odd byte at the end of
-  UTF-16. In a road file, half a pair becomes U+FFFD, and an odd byte has the file refused at line 1.
+  UTF-16. In a road file, half a pair becomes U+FFFD, and an odd byte is refused as line 1.
 - A grammar may begin with several byte-order marks, and a road file with only one.
 - `--print-grammar` drops a UTF-16 file's byte-order mark, and leaves line endings as they are. It
   neither reads the road file nor invents a road, so `--packed-at` may be above 96,800 m.
 - A wrong command line, grammar or road file exits with 2, and a file that can't be read or written
-  with 1. A refusal writes nothing.
+  with 1. `--out` may not name the grammar file or the road file. A refusal writes nothing.
 - `--out` is replaced whole or not at all. A run that's killed while it saves leaves a hidden
   temporary file beside it.

@@ -1,23 +1,34 @@
 # Will the Bag Hold
 
-Drives a bag of potato chips up a mountain road, and draws its fate as a tall stained glass window
-in SVG. Read it from the bottom. Each panel is a bend, with the car on its mountain, the crimped
-seal from close up, and the swelling bag. Splits fork through the seal's blue glass, and a ruby
-sliver marks the narrowest stretch that still holds. The rose at the top shows the bag enthroned,
-or a golden tree of flying chips.
+A bag of potato chips swells as you drive it up a mountain, and it may burst. This command takes a
+road, and draws the bag's fate as a tall stained glass window in SVG.
 
-## Running it
-    stet build                                       # writes tmp/main
-    tmp/main -o window.svg                           # a road that seed 1 invents
-    tmp/main --seed 3 --bends 8 -o window.svg        # another
-    tmp/main 400 1300 900 2100 2500 -o window.svg    # your own bends, in meters
-    tmp/main --packed-at 1600 2400 3700 > window.svg # a bag that wasn't sealed at sea level
+You read the window from the bottom. Each panel is a bend of the road, and shows the car on its
+mountain, the bag's crimped seal from close up, and the swelling bag. Splits fork through the seal's
+blue glass, and a ruby sliver marks the narrowest stretch that still holds. The rose at the top
+shows the bag enthroned if it held, or a golden tree of flying chips if it burst.
 
-Open the file in a browser. The verdict is also printed on standard error. An invented road climbs
-from where the bag was packed, which is sea level unless `--packed-at` says otherwise. For a bag
-from above 96,800 m, you have to give the heights yourself.
+## Drawing a window
+Build the program with Stet, and give it the height of each bend in meters:
 
-A bag from sea level typically bursts at these heights. Most seeds are within 400 m of them.
+    $ stet build
+    $ tmp/main 400 1300 900 2100 2500 -o window.svg
+    The bag held, with 6% of its seal to spare.
+
+Then open window.svg in a browser. Without `-o`, the window goes to standard output. Either way, the
+verdict is printed on standard error, and `--help` lists every option.
+
+If you give no heights, a seed invents the road. It climbs from where the bag was packed, which is
+sea level unless `--packed-at` says otherwise. For a bag from above 96,800 m, you have to give the
+heights yourself.
+
+    tmp/main -o window.svg                            # a road that seed 1 invents
+    tmp/main --seed 3 --bends 8 -o window.svg         # another, with 8 bends
+    tmp/main --packed-at 1600 2400 3700 -o window.svg # a bag that was sealed at 1,600 m
+
+The splits fork by a small grammar, and there are four starters to choose from with `--grammar`. The
+usual one is `frost`. A bag from sea level typically bursts at these heights, and most seeds are
+within 400 m of them.
 
 | Starter     | Bursts at |
 |-------------|-----------|
@@ -50,7 +61,8 @@ A name may be in any script. In the window it stays in one piece, with its punct
 the direction of its first letter. `--print-road` and standard error give it exactly as written.
 
 Heights are rounded to whole meters. Write each as one number, since `2,758` and `2 758` are
-refused. Save the file as UTF-8 or UTF-16.
+refused. A dot in a height is always a decimal point, so `2.758 m` is 3 m. Save the file as UTF-8 or
+UTF-16.
 
 When a height has no unit, a name is refused if it starts with a digit from 0 to 9, or if its first
 word is exactly `M`, `FT`, `feet`, `meters` or `metres`. To use such a name, give the unit, as in
@@ -83,7 +95,7 @@ can change how much seal is left to spare, since a panel may open one split a li
 100,000 bends takes well under a second with 8 panels. Each panel adds about 70 to 90 KB.
 
 ## Editing the grammar
-`--grammar` picks a starter: `frost`, `fern`, `lightning` or `coral`. To make your own:
+To make a grammar of your own, save a starter, edit it, and draw with it:
 
     tmp/main --grammar fern --print-grammar -o mine.txt
     tmp/main --grammar-file mine.txt -o window.svg
@@ -110,94 +122,50 @@ It keeps the size that the `start` line gives it, but runs for at least 6.
 
 A split opens whole or not at all, so a long one can keep several panels waiting. With
 `start -> a 0` and `a 240 ->`, nothing has grown at 2,000 m. Use short branches if you want every
-climb to show.
+climb to show. But a branch's end is rounded to a whole point, so very short branches can lose a
+small lean, or double it. With `a 6 -> a 0`, a root that leans by 4 degrees runs dead straight, and
+one that leans by 5 drifts about twice as far as it should.
 
 ## What's proved
 The program works out a record of the seal at each bend, and then draws the window from it. These
-rules hold for every road, seed, grammar, packing height and choice of panels, whenever the program
-finishes. It's only tested that your files and options are read and passed on correctly, and that the
-SVG shows what's in the record.
+rules are proved for every road, seed, grammar and choice of options, whenever the program finishes.
 
-Of the record (src/drive.stet):
-- It has every bend, with its height and name, and each keeps every branch from the one before.
-- Branches grow only at a new height, with the bag still whole.
-- Each bend, with or without a panel, has every split that was due at any new height so far. A split
-  is due when the air pushes hard enough for it. Working out that push, and how much a split takes,
-  is only tested.
-- A split opens before it's due in just one case. At a new height that has a panel, if no split has
-  opened since the panel below, the next one opens up to 350 m early, unless it would burst the bag.
-- Whether and where the bag bursts never depends on which bends get panels.
-- The bag has burst exactly when a branch touches the outer edge, and it never mends.
-- The bag holds or bursts as it would if the road went straight to its summit, though the seal left
-  to spare can differ. This assumes that the air thins with height, which a test checks for every
-  meter.
-- No branch is nearer to the outer edge than the point chosen for the ruby, which is a branch's end
-  or on the inner edge.
-- A bag that never goes above where it was packed has no branches.
-
-Of the choice of panels (src/choice.stet):
-- The first of the highest bends has a panel, and so does the burst.
-- The first and last bends have panels, unless the limit is 2 or 3. Even then, an end goes without
-  only if the summit, the burst and the last bend take every panel that's allowed.
-- There are no more panels than the limit, and with no limit every bend has one. Which others are
-  chosen, and that the limit is reached, are only tested.
-
-Of the splits (src/frost.stet):
-- Each springs from the inner edge or from an older one's end, and meets no older one but its parent
-  and those that spring from the same point. Telling whether two branches meet is only tested.
-- Each ends at least 5 from both sides. It passes at least 5 from the end of any older one from the
-  same point, and at least 2 from where its parent starts. Measuring those two gaps is only tested.
-  Splits that aren't joined may pass each other at any gap.
-- They come in order of the push that they take. Only the last touches the outer edge, and the
-  others stop at least 10 short of it.
-
-Of which parts are drawn:
-- The rose that's drawn is the golden tree if the record has a burst, and otherwise the throne.
-- A seal that holds draws one sliver, for the point chosen for the ruby. A burst seal draws none.
-- The color chosen for a smaller pane is never cooler. Measuring a pane is only tested.
-
-Of the command:
-- An invented road has the bends that were asked for, and ends at its highest, from 2,300 to 3,200 m
-  above where the bag was packed. Heights on the command line are kept as they are.
-- It never reads the clock, or any randomness but the seed's.
-- It writes no file until it has checked that `--out` isn't the grammar file or the road file. The
-  checks themselves are only tested.
-- It saves or prints no window, road or grammar until it has accepted the grammar. Telling a good
-  grammar from a wrong one is only tested.
+- The record has every bend, and each keeps every branch from the one before. Branches grow only at
+  a new height, with the bag still whole.
+- A split opens at the first new height where it's due, which is when the air pushes hard enough
+  for it. The one exception is that a panel may open a single split up to 350 m early.
+- The bag has burst exactly when a branch touches the outer edge, and it never mends. The golden
+  tree is drawn if it has burst, and otherwise the throne.
+- The bag holds or bursts as it would if the road went straight to its summit, given that air thins
+  with height. The choice of panels never changes whether or where it bursts.
+- A seal that holds draws one ruby, for its narrowest stretch, and a burst seal draws none. The
+  color chosen for a smaller pane is never cooler.
+- The summit and the burst have panels, the road's ends have them if there's room, and there are
+  never more than the limit.
+- Each split springs from the inner edge or from an older one's end. It meets no older one that it
+  isn't joined to, and ends at least 5 from both sides.
+- An invented road ends at its highest, from 2,300 to 3,200 m above where the bag was packed.
+- The program never reads the clock, or any randomness but the seed's. It writes no window, road or
+  grammar until it has accepted the grammar, and checked that `--out` names neither input file.
 
 ## What's only tested
-These are read back from the finished SVG, for the starters and for generated grammars, with bags
-packed at several heights:
-- It shows the record: the branches, one ruby in the right place, and the right rose and verdict.
-  The branches and the ruby lie on top of the glass.
-- The panes fill the seal, have the branches as edges, are only ever divided, and are never cooler
-  where they're smaller.
+The proofs take some jobs on trust, which are only tested. These are working out the air's push and
+how much a split takes, that the air thins with every meter, measuring branches and panes, telling
+a good grammar from a wrong one, and telling whether two names are the same file.
 
-And these:
-- At a higher bend, the SVG's car is no lower and its sky no lighter. A whole bag is plumper 300 m
-  higher up, though a few meters may not show.
-- The rose, the panels, the ridge and the plaques are on the page and don't overlap, and all that's
-  drawn of a seal or the ridge stays inside its frame.
-- Just the chosen bends are drawn, with their names or their numbers on the whole road.
-- The choice of panels matches a slow model that follows the rules above word for word. With room
-  for every bend, the record is the same as with no limit.
-- The ridge passes through every bend of a short road, and keeps a long log's peaks and valleys. It
-  marks each bend that has a panel, the burst alone in gold, and none in ruby.
-- A name in any script stays in one piece, and the words around it keep their order. That's checked
-  against a small model of how a browser orders text, which leaves out its rules for brackets,
-  Arabic digits and the signs around a number.
-- Lettering shrinks for a long name. Its width is an estimate, since the viewer picks the font.
-- A grammar that forks 360 ways grows in 32 MB.
-- Branches follow the grammar, end at least 5 from any older one, have no stretch in common, and
-  reach the outer edge in the end. So it's only tested that the program finishes.
-- A branch may end exactly 5 from another, at any slant.
-- A branch takes air by its length once shrunk. The same tree has the same branches, and they open
-  at the same heights, however the grammar spells its lengths and sizes.
-- Every bend of an invented road is raised by the packing height, which is refused above 96,800 m.
-- Each starter typically bursts at the height given above.
-- In a tie, the older branch has the ruby.
-- The same input gives the same window, and the SVG is well formed.
-- Heights in a road file are rounded exactly, and a log of 100,000 bends is quick.
-- Reading grammars, road files and command lines, and that each option reaches the window.
+The following are only tested too.
 
-Indexes and arithmetic that aren't proved safe are checked as the program runs.
+- Your files and options are read and passed on correctly, and the program finishes. Indexes and
+  arithmetic that aren't proved safe are checked as it runs.
+- The SVG shows what's in the record. Tests read back its branches, ruby, panes, rose, ridge and
+  words, and check that they stay in their places. Higher up, the car is no lower, the sky is no
+  lighter, and a whole bag is plumper, though a few meters may not show.
+- Branches follow the grammar, however it spells its lengths and sizes, and none lies along another.
+  Each starter typically bursts at the height given above.
+- The rest of the panels are chosen as described above, which is checked against a slow model.
+- A name in any script stays in one piece. That's checked against a small model of a browser, which
+  leaves out its rules for brackets, Arabic digits and the signs around a number. A long name
+  shrinks to fit, but its width is an estimate, since the viewer picks the font.
+
+`stet prove` checks the proofs, and `stet prove --list-claims` prints them all, with some finer
+points that are left out here. `stet test --scripts` runs the tests.

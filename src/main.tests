@@ -47,6 +47,13 @@ pub fn story_of(
   story(picture.svg_of(drive_along(packed_at, heights, frost.grow(grammar.parse(source), seed))))
 }
 
+test "the first example in README.md gives what it says" with scenarios {
+  with_tool(() => {
+    expect run_command("400 1300 900 2100 2500 -o window.svg")
+      == CommandResult { stderr: "The bag held, with 6% of its seal to spare.\n" }
+  })
+}
+
 test "the same window is printed or saved every time" with scenarios {
   with_tool(() => {
     printed = run_command("--seed 5")
